@@ -1,0 +1,15 @@
+// Short ways to write notes in tests.
+import ./notes { Line, Link, Note, NoteId, TabletId }
+
+pub fn id(tablet: TabletId, line: Line) -> NoteId { NoteId { tablet, line } }
+
+// Every find has the same label unless a test says otherwise, so that none can be told apart by it.
+pub fn find(tablet: TabletId, line: Line, label: Str = "shard") -> Note {
+  Note { id: id(tablet, line), content: :find(label) }
+}
+
+pub fn joins(from: NoteId, to: NoteId) -> Link { Link { from, relation: :joins, to } }
+
+pub fn link(tablet: TabletId, line: Line, from: NoteId, to: NoteId) -> Note {
+  Note { id: id(tablet, line), content: :link(joins(from, to)) }
+}
