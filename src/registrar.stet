@@ -1,0 +1,71 @@
+// The registrar's rules. Whatever runs them passes each request to `receive`, appends `unsaved` to
+// the disk and calls `mark_saved`, and sends what `take_answers` returns.
+import ./catalog { Catalog, Entry, is_sound }
+import ./messages { Answer, Request, is_excerpt, max_answer_entries }
+import ./notes { TabletId }
+
+// A tablet has more of the catalog than the registrar has saved, which a crash can't cause.
+pub data TabletIsAhead { tablet: TabletId }
+
+data Waiter { tablet: TabletId, have: Size }
+
+pub type Registrar {
+  pub readonly catalog: Catalog,
+  pub readonly saved: Size,  // how many of the catalog's entries are on disk
+  waiting: List<Waiter> = [],
+}
+  claim @saved <= @catalog.entries.size
+  claim every waiter in @waiting { waiter.have <= @saved }
+
+// Starts from what's on the disk, which is nothing the first time.
+pub fn Registrar.start(disk: [Entry]) -> Registrar {
+  claim succeeds == is_sound(disk)
+  claim if succeeds { result.catalog.entries == disk and result.saved == disk.size }
+
+  Registrar { catalog: Catalog.restore(disk), saved: disk.size }
+}
+
+pub fn Registrar.receive(edit self, request: Request) {
+  claim fails == (request.have > @saved)
+  claim @saved == old @saved and (old @catalog.entries).is_prefix_of(@catalog.entries)
+
+  // Every uploaded note is entered, and nothing else is.
+  claim if succeeds {
+    every note in request.notes { @catalog.has(note.id) }
+  }
+
+  claim every i in (old @catalog.entries.size)..@catalog.entries.size {
+    request.notes.has(@catalog.entries[i].note)
+  }
+
+  if request.have > @saved { fail TabletIsAhead { tablet: request.tablet } }
+  for note in request.notes { @catalog.enter(note) }
+  @waiting.push(Waiter { tablet: request.tablet, have: request.have })
+}
+
+pub fn Registrar.unsaved(self) -> [Entry] { @catalog.entries[@saved..] }
+
+// Says that everything in `unsaved` is now on disk.
+pub fn Registrar.mark_saved(edit self) { @saved = @catalog.entries.size }
+
+// Requests wait while anything is unsaved, so one write serves all that arrived during it.
+pub fn Registrar.take_answers(edit self) -> List<Answer> {
+  // An answer holds only entries that are on disk.
+  claim every answer in result { is_excerpt(answer, @catalog.entries[..@saved]) }
+  claim identical(@catalog, old @catalog) and @saved == old @saved
+
+  if @saved < @catalog.entries.size { return [] }
+  answers = @waiting.map(waiter => answer(waiter, @catalog.entries[..@saved]))
+  @waiting.clear()
+  answers
+}
+
+fn answer(waiter: Waiter, saved: [Entry]) -> Answer {
+  rest = saved[waiter.have..]
+  Answer {
+    tablet: waiter.tablet,
+    start: waiter.have,
+    entries: rest.first_items(max_answer_entries),
+    has_more: rest.size > max_answer_entries,
+  }
+}
