@@ -1,0 +1,35 @@
+// When a tablet next calls the registrar. It never gives up.
+
+pub const first_retry = 1s
+pub const longest_retry = 30s
+pub const poll_interval = 5s
+
+// Times are readings of the tablet's own clock.
+pub type Schedule { pub readonly due: Duration, retry: Duration = first_retry }
+
+pub fn Schedule.new(now: Duration) -> Schedule { Schedule { due: now } }
+
+// A request has just left. Each one that goes unanswered doubles the wait.
+pub fn Schedule.back_off(edit self, now: Duration) {
+  @due = now + @retry
+  @retry = min(@retry * 2, longest_retry)
+}
+
+// There's something new to send or to fetch.
+pub fn Schedule.hurry(edit self, now: Duration) { self = Schedule { due: now } }
+
+// The tablet is up to date, and only has to watch for other tablets' notes.
+pub fn Schedule.rest(edit self, now: Duration) { self = Schedule { due: now + poll_interval } }
+
+test "retries slow down to one every 30 seconds, and start again after an answer" {
+  var schedule = Schedule.new(0s)
+  for due in [1s, 3s, 7s, 15s, 31s, 61s, 91s] {
+    schedule.back_off(schedule.due)
+    expect schedule.due == due
+  }
+
+  schedule.rest(70s)
+  expect schedule.due == 75s
+  schedule.back_off(75s)
+  expect schedule.due == 76s
+}

@@ -1,0 +1,111 @@
+// A tablet's rules. Whatever runs them passes each answer to `receive`, appends `unsaved` to the
+// disk and calls `mark_saved`, and sends what `next_request` returns once it's `due`.
+import ./catalog { Catalog, Entry, is_sound }
+import ./messages { Answer, Request, max_upload_notes }
+import ./notebook { Notebook, is_written }
+import ./notes { Content, Note, NoteId, TabletId }
+import ./schedule { Schedule }
+
+// What a tablet saves: its notebook, and its copy of the catalog. Each is only ever appended to.
+pub data Files { lines: List<Content> = [], entries: List<Entry> = [] }
+
+pub type Tablet {
+  pub readonly notebook: Notebook,
+  pub readonly catalog: Catalog,
+  pub readonly saved_entries: Size,  // how many of the catalog's entries are on disk
+  pub readonly confirmed: Size = 0,  // how many of the notebook's lines it has seen in the catalog
+  schedule: Schedule,
+}
+  claim @saved_entries <= @catalog.entries.size and @confirmed <= @notebook.saved
+
+  // A tablet only stops uploading a note once it's in the catalog.
+  claim every line in 1..=@confirmed { @catalog.has(NoteId { tablet: @notebook.tablet, line }) }
+
+// Starts from what's on the disk, which is nothing the first time.
+pub fn Tablet.start(id: TabletId, disk: Files, now: Duration) -> Tablet {
+  claim succeeds == is_sound(disk.entries)
+
+  var tablet = Tablet {
+    notebook: Notebook.open(id, disk.lines),
+    catalog: Catalog.restore(disk.entries),
+    saved_entries: disk.entries.size,
+    schedule: Schedule.new(now),
+  }
+
+  tablet.confirm()
+  tablet
+}
+
+pub fn Tablet.write(edit self, content: Content) { @notebook.write(content) }
+
+pub fn Tablet.has_unsaved(self) -> Bool {
+  @notebook.saved < @notebook.lines.size or @saved_entries < @catalog.entries.size
+}
+
+pub fn Tablet.unsaved(self) -> Files {
+  Files { lines: @notebook.unsaved(), entries: @catalog.entries[@saved_entries..] }
+}
+
+// Says that everything in `unsaved` is now on disk. Returns the new notes, whose provisional
+// numbers the recorder may now write on the bags.
+pub fn Tablet.mark_saved(edit self, now: Duration) -> List<Note> {
+  before = @notebook.saved
+  @notebook.mark_saved()
+  @saved_entries = @catalog.entries.size
+  if @notebook.saved > before { @schedule.hurry(now) }
+  @notebook.saved_notes(before, @notebook.saved)
+}
+
+pub fn Tablet.has_uploads(self) -> Bool { @confirmed < @notebook.saved }
+
+pub fn Tablet.due(self) -> Duration { @schedule.due }
+
+pub fn Tablet.next_request(edit self, now: Duration) -> Request? {
+  claim (result is not none) == (now >= (old self).due())
+
+  // Only notes that are on disk leave the tablet.
+  claim if result is some(request) {
+    every note in request.notes {
+      is_written(note, @notebook.tablet, @notebook.lines[..@notebook.saved])
+    }
+  }
+
+  if now < @due() { return none }
+  @schedule.back_off(now)
+  Request {
+    tablet: @notebook.tablet,
+    have: @catalog.entries.size,
+    notes: @notebook.saved_notes(@confirmed, max_upload_notes),
+  }
+}
+
+pub fn Tablet.receive(edit self, answer: Answer, now: Duration) {
+  claim identical(@notebook, old @notebook) and @saved_entries == old @saved_entries
+  claim (old @catalog.entries).is_prefix_of(@catalog.entries)
+
+  // What it learns is what the answer has at the same positions.
+  claim every i in (old @catalog.entries.size)..@catalog.entries.size {
+    answer.start <= i < answer.start + answer.entries.size
+      and @catalog.entries[i] == answer.entries[i - answer.start]
+  }
+
+  // An answer to a request from before a crash may start after entries that the crash lost.
+  have = @catalog.entries.size
+  if answer.start > have { return }
+
+  for i in (have - answer.start)..answer.entries.size { @catalog.copy_entry(answer.entries[i]) }
+  @confirm()
+
+  // Only news prompts another request, or each repeated answer would start an exchange of its own.
+  if not answer.has_more and not @has_uploads() {
+    @schedule.rest(now)
+  } else if @catalog.entries.size > have {
+    @schedule.hurry(now)
+  }
+}
+
+fn Tablet.confirm(edit self) {
+  while @has_uploads() and @catalog.has(NoteId { tablet: @notebook.tablet, line: @confirmed + 1 }) {
+    @confirmed += 1
+  }
+}
