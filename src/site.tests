@@ -1,0 +1,88 @@
+import ./catalog { Number }
+import ./links
+import ./notes { Link, NoteId }
+import ./samples { id, joins }
+
+// A site with a clock, which moves far enough between calls that a tablet is always due.
+type Dig { site: Site = Site.new(3), now: Duration = 0s }
+
+fn Dig.record(edit self, tablet: TabletId, content: Content) -> NoteId {
+  @site.write(tablet, content)
+  @site.save_tablet(tablet, @now)[0].id
+}
+
+fn Dig.call(edit self, tablet: TabletId) -> PacketId? {
+  @now += 1m
+  @site.call(tablet, @now)
+}
+
+fn Dig.upload(edit self, tablet: TabletId) {
+  @site.deliver(@call(tablet) else panic("the tablet is down"), @now)
+}
+
+fn Dig.sync(edit self, tablet: TabletId) {
+  @upload(tablet)
+  @site.save_registrar()
+  for packet in @site.answer() { @site.deliver(packet, @now) }
+  _ = @site.save_tablet(tablet, @now)
+}
+
+fn Dig.number(self, tablet: TabletId, find: NoteId) -> Number? {
+  (try @site.tablet(tablet)).catalog.number_of(find)
+}
+
+fn Dig.status(self, tablet: TabletId, link: Link) -> links.Status? {
+  links.status((try @site.tablet(tablet)).catalog, link)
+}
+
+test "a number that a crash lost was never told to anyone" {
+  var dig = Dig {}
+  coin = dig.record(1, :find("coin"))
+  bead = dig.record(2, :find("bead"))
+  dig.upload(1)
+  expect dig.site.answer() == []
+
+  was_written = each(false, true)
+  dig.site.crash_registrar(if was_written { 1 } else { 0 })
+  dig.site.restart_registrar()
+  dig.sync(2)
+  dig.sync(1)
+  expect (dig.number(1, coin), dig.number(1, bead)) == if was_written { (1, 2) } else { (2, 1) }
+}
+
+test "an upload from before a tablet's crash can't be taken for a later find" {
+  var dig = Dig {}
+  dig.site.write(1, :find("lost in the crash"))
+  late = dig.call(1) else panic("the tablet is up")
+  dig.site.crash_tablet(1, 0, 0)
+  dig.site.restart_tablet(1, dig.now)
+  expect dig.record(1, :find("coin")) == id(1, 1)
+
+  dig.site.deliver(late, dig.now)
+  dig.sync(1)
+  expect dig.site.ledger.map(entry => entry.note.content) == [:find("coin")]
+}
+
+test "a link that arrives first is pending everywhere, through crashes, until its find arrives" {
+  var dig = Dig {}
+  shards = [
+    dig.record(1, :find("shard")),
+    dig.record(2, :find("shard")),
+    dig.record(3, :find("shard")),
+  ]
+  link = joins(shards[0], shards[1])
+  _ = dig.record(1, :link(link))
+  for tablet in [1, 3, 1] { dig.sync(tablet) }
+
+  dig.site.crash_registrar(0)
+  dig.site.crash_tablet(1, 0, 0)
+  dig.site.restart_registrar()
+  dig.site.restart_tablet(1, dig.now)
+  for tablet in [1, 3] { expect dig.status(tablet, link) == :pending(id(2, 1)) }
+
+  for tablet in [2, 1, 3] {
+    dig.sync(tablet)
+    expect dig.status(tablet, link) == :resolved(1, 3)
+    expect dig.site.is_in_sync(tablet)
+  }
+}
