@@ -1,13 +1,22 @@
 // A whole dig: the nodes, their disks and the messages in flight. Each method is one thing that can
 // happen. Nothing here says when or in what order, which is up to a simulation or a test.
-import ./catalog { Entry }
-import ./messages { Answer, Request }
-import ./notes { Content, Note, TabletId }
+import ./catalog { Entry, is_sound }
+import ./messages { Answer, Request, is_excerpt }
+import ./notebook { is_written }
+import ./notes { Content, Note, NoteId, TabletId }
 import ./registrar { Registrar }
 import ./tablet { Files, Tablet }
 
 pub type Message = request(Request) | answer(Answer)
 pub type PacketId = distinct Int
+
+pub type Network { pub readonly in_flight: Map<PacketId, Message> = Map(), sent: Int = 0 }
+
+fn Network.send(edit self, take message: Message) -> PacketId {
+  @sent += 1
+  @in_flight[PacketId(@sent)] = message
+  PacketId(@sent)
+}
 
 // A tablet's disk, and its memory, which is none while it's down.
 pub data Station { disk: Files, running: Tablet? }
@@ -16,8 +25,56 @@ pub type Site {
   pub readonly ledger: List<Entry>,  // the registrar's disk
   pub readonly registrar: Registrar?,
   pub readonly stations: Map<TabletId, Station>,
-  pub readonly in_flight: Map<PacketId, Message> = Map(),
-  packets: Int = 0,
+  pub readonly network: Network = Network {},
+}
+  // On the registrar's disk, a find has one number and a number has one find.
+  claim is_sound(@ledger)
+
+  // Every number that a tablet holds, or that's on its way to one, is on the registrar's disk.
+  claim every _, station in @stations {
+    station.disk.entries.is_prefix_of(@ledger)
+      and if station.running is some(tablet) { tablet.catalog.entries.is_prefix_of(@ledger) }
+  }
+  claim every _, message in @network.in_flight {
+    match message {
+      :answer(answer) => is_excerpt(answer, @ledger)
+      :request(request) => request.have <= @ledger.size
+    }
+  }
+
+  // Whatever is numbered or uploaded under a provisional number is what its tablet saved under it.
+  claim every entry in @ledger { is_genuine(entry.note, @stations) }
+  claim if @registrar is some(registrar) {
+    every entry in registrar.catalog.entries { is_genuine(entry.note, @stations) }
+  }
+  claim every _, message in @network.in_flight {
+    if message is :request(request) {
+      every note in request.notes { is_genuine(note, @stations) }
+    }
+  }
+
+  // What a node takes to be saved is just what's on its disk.
+  claim if @registrar is some(registrar) { registrar.catalog.entries[..registrar.saved] == @ledger }
+  claim every id, station in @stations {
+    if station.running is some(tablet) {
+      tablet.notebook.tablet == id
+        and tablet.notebook.lines[..tablet.notebook.saved] == station.disk.lines
+        and tablet.catalog.entries[..tablet.saved_entries] == station.disk.entries
+    }
+  }
+
+  // Whatever happens, a saved assignment or note is never changed or lost.
+  claim every method { (old @ledger).is_prefix_of(@ledger) }
+  claim every method {
+    every id, before in old @stations {
+      @stations.get(id) is some(after) and before.disk.lines.is_prefix_of(after.disk.lines)
+    }
+  }
+
+// The note is on the disk of the tablet that its id names, on the line that its id names.
+pub spec fn is_genuine(note: Note, stations: Map<TabletId, Station>) -> Bool {
+  stations.get(note.id.tablet) is some(station)
+    and is_written(note, note.id.tablet, station.disk.lines)
 }
 
 // Tablets are numbered from 1. Every node starts switched on, with an empty disk.
@@ -46,7 +103,7 @@ pub fn Site.write(edit self, id: TabletId, content: Content) {
 pub fn Site.call(edit self, id: TabletId, now: Duration) -> PacketId? {
   edit tablet = @stations[id].running else return none
   request = try tablet.next_request(now)
-  @send(:request(request))
+  @network.send(:request(request))
 }
 
 // The registrar sends the answers that are ready.
@@ -54,29 +111,32 @@ pub fn Site.answer(edit self) -> List<PacketId> {
   edit registrar = @registrar else return []
   answers = registrar.take_answers()
   var sent = List<PacketId>()
-  for answer in take answers { sent.push(@send(:answer(answer))) }
+  for answer in take answers { sent.push(@network.send(:answer(answer))) }
+
   sent
 }
 
-fn Site.send(edit self, take message: Message) -> PacketId {
-  @packets += 1
-  @in_flight[PacketId(@packets)] = message
-  PacketId(@packets)
+pub fn Site.lose(edit self, packet: PacketId) { @network.in_flight.swap_remove(packet) }
+
+pub fn Site.repeat(edit self, packet: PacketId) -> PacketId {
+  @network.send(@network.in_flight[packet])
 }
-
-pub fn Site.lose(edit self, packet: PacketId) { @in_flight.swap_remove(packet) }
-
-pub fn Site.repeat(edit self, packet: PacketId) -> PacketId { @send(@in_flight[packet]) }
 
 // A message that reaches a node while it's down is lost.
 pub fn Site.deliver(edit self, packet: PacketId, now: Duration) {
-  message = @in_flight.swap_remove(packet) else panic("the packet isn't in flight")
+  message = @network.in_flight.swap_remove(packet) else panic("the packet isn't in flight")
   match message {
     :request(request) => if edit @registrar is some(registrar) {
-      registrar.receive(request) catch _ { panic("a tablet is ahead of the ledger") }
+      registrar.receive(request) catch _ {
+        prove false  // No tablet is ever ahead of the ledger.
+        never
+      }
     }
     :answer(answer) => if edit @stations[answer.tablet].running is some(tablet) {
-      tablet.receive(answer, now) catch _ { panic("an answer contradicts a tablet's catalog") }
+      tablet.receive(answer, now) catch _ {
+        prove false  // An answer always fits the catalog that the tablet has.
+        never
+      }
     }
   }
 }
@@ -115,17 +175,32 @@ pub fn Site.crash_tablet(edit self, id: TabletId, lines: Size, entries: Size) {
 
 pub fn Site.restart_registrar(edit self) {
   if @registrar is not none { return }
-  @registrar = Registrar.start(@ledger) catch _ { panic("the ledger is unsound") }
+  @registrar = Registrar.start(@ledger) catch _ {
+    prove false  // Whatever a crash leaves on the disk can be read back.
+    never
+  }
 }
 
 pub fn Site.restart_tablet(edit self, id: TabletId, now: Duration) {
   edit station = @stations[id]
   if station.running is not none { return }
-  station.running = Tablet.start(id, station.disk, now) catch _ { panic("a catalog is unsound") }
+  station.running = Tablet.start(id, station.disk, now) catch _ {
+    prove false  // Whatever a crash leaves on the disk can be read back.
+    never
+  }
 }
 
 // The tablet has nothing left to save, upload or fetch.
 pub fn Site.is_in_sync(self, id: TabletId) -> Bool {
+  // Then it holds the whole catalog, and every note that it saved is in there.
+  claim if result {
+    @stations[id].running is some(tablet)
+      and tablet.catalog.entries == @ledger
+      and every line in 1..=@stations[id].disk.lines.size {
+        any entry in @ledger { entry.note.id == NoteId { tablet: id, line } }
+      }
+  }
+
   tablet = @tablet(id) else return false
   not tablet.has_unsaved()
     and not tablet.has_uploads()
