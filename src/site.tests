@@ -86,3 +86,79 @@ test "a link that arrives first is pending everywhere, through crashes, until it
     expect dig.site.is_in_sync(tablet)
   }
 }
+
+type SomeTablet = Int where 1 <= it <= 3
+type Few = Int where 0 <= it <= 2
+
+// A packet is chosen by its place among those in flight.
+type Step =
+  | find(SomeTablet)
+  | link(SomeTablet, from: (SomeTablet, Few), to: (SomeTablet, Few))
+  | save(SomeTablet)
+  | call(SomeTablet)
+  | sync(SomeTablet)
+  | crash(SomeTablet, lines: Few, entries: Few)
+  | save_registrar
+  | crash_registrar(entries: Few)
+  | deliver(packet: u8)
+  | repeat(packet: u8)
+  | lose(packet: u8)
+
+fn Dig.packet(self, choice: u8) -> PacketId? {
+  packets = @site.network.in_flight.keys()
+  if packets.is_empty() { none } else { packets[Int(choice) % packets.size] }
+}
+
+// Each find is labeled with its step, so that the test can tell which object a number went to.
+fn Dig.step(edit self, step: Step, label: Str) {
+  match step {
+    :find(tablet) => @site.write(tablet, :find(label))
+    :link(tablet, from, to) => {
+      @site.write(tablet, :link(joins(id(from.0, from.1 + 1), id(to.0, to.1 + 1)))) catch _ {}
+    }
+    :save(tablet) => _ = @site.save_tablet(tablet, @now)
+    :call(tablet) => _ = @call(tablet)
+    :sync(tablet) => @sync(tablet)
+    :crash(tablet, lines, entries) => {
+      @site.crash_tablet(tablet, lines, entries)
+      @site.restart_tablet(tablet, @now)
+    }
+    :save_registrar => {
+      @site.save_registrar()
+      _ = @site.answer()
+    }
+    :crash_registrar(entries) => {
+      @site.crash_registrar(entries)
+      @site.restart_registrar()
+    }
+    :deliver(choice) => if @packet(choice) is some(packet) { @site.deliver(packet, @now) }
+    :repeat(choice) => if @packet(choice) is some(packet) { _ = @site.repeat(packet) }
+    :lose(choice) => if @packet(choice) is some(packet) { @site.lose(packet) }
+  }
+}
+
+test "after any steps, no object has changed its number, and a few syncs settle it all" (
+  steps: List<Step>,
+) {
+  var dig = Dig {}, seen = Set<(Text, Int)>()
+  settling: List<Step> = List.filled_by(3 * (steps.size / 32 + 3), i => :sync(i % 3 + 1))
+  for at, step in steps + settling {
+    dig.step(step, "object {at}")
+    for tablet in 1..=3 {
+      for entry in (dig.site.tablet(tablet) else panic("it was restarted")).catalog.entries {
+        if entry.note.content is :find(label) and entry.number is some(number) {
+          seen.add((label, number))
+        }
+      }
+    }
+  }
+
+  for (label, number) in seen {
+    expect seen.count(other => other.0 == label or other.1 == number) == 1
+  }
+
+  saved = dig.site.stations.values().flat_map(station => station.disk.lines)
+  expect seen.size == saved.count(content => content is :find(_))
+  expect dig.site.ledger.size == saved.size
+  for tablet in 1..=3 { expect dig.site.is_in_sync(tablet) }
+}
