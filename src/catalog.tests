@@ -1,10 +1,4 @@
-import ./samples { find, id, link }
-
-fn catalog_of(uploads: [Note]) -> Catalog {
-  var catalog = Catalog.new()
-  for note in uploads { catalog.enter(note) }
-  catalog
-}
+import ./samples { catalog_of, find, id, link }
 
 test "finds are numbered in order of arrival, and links take no number" {
   catalog = catalog_of([find(2, 1), link(2, 2, id(2, 1), id(1, 1)), find(1, 1)])

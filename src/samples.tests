@@ -1,4 +1,5 @@
-// Short ways to write notes in tests.
+// Short ways to write notes and catalogs in tests.
+import ./catalog { Catalog }
 import ./notes { Line, Link, Note, NoteId, TabletId }
 
 pub fn id(tablet: TabletId, line: Line) -> NoteId { NoteId { tablet, line } }
@@ -12,4 +13,10 @@ pub fn joins(from: NoteId, to: NoteId) -> Link { Link { from, relation: :joins, 
 
 pub fn link(tablet: TabletId, line: Line, from: NoteId, to: NoteId) -> Note {
   Note { id: id(tablet, line), content: :link(joins(from, to)) }
+}
+
+pub fn catalog_of(uploads: [Note]) -> Catalog {
+  var catalog = Catalog.new()
+  for note in uploads { catalog.enter(note) }
+  catalog
 }
