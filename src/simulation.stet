@@ -1,0 +1,212 @@
+// Runs a site through a day's digging, in simulated time, and audits it.
+import random { Rng }
+import ./agenda { Agenda }
+import ./audit { Audit, Violation }
+import ./notes { Content, Note, NoteId, TabletId }
+import ./recorders
+import ./settings { Settings }
+import ./site { PacketId, Site }
+
+const fastest_trip = 10ms
+const slowest_trip = 50ms
+const fastest_write = 5ms
+const slowest_write = 200ms
+
+pub type Node = registrar | tablet(TabletId)
+
+type Event =
+  | dig_up(TabletId)
+  | spot_link
+  | wake(TabletId)
+  | arrive(PacketId)
+  | finish_write(Node)
+  | inspect
+
+// What the simulation keeps for each tablet, beside the site.
+data Desk {
+  unconfirmed: List<Content> = [],  // what the recorder has noted, and not yet seen saved
+  alarm: Duration? = none,          // when the tablet was last set to wake
+}
+
+pub type Verdict = settled | never_settled | broken(Violation)
+
+pub data Outcome { verdict: Verdict, ended: Duration, site: Site }
+
+type Simulation {
+  settings: Settings,
+  rng: Rng,
+  site: Site,
+  desks: Map<TabletId, Desk>,
+  unconfirmed: Int,  // how many of the day's notes no recorder has yet seen saved
+  agenda: Agenda<Event> = Agenda.new(),
+  audit: Audit = Audit.new(),
+  bags: List<NoteId> = [],
+  writing: Set<Node> = Set(),
+  verdict: Verdict? = none,
+}
+
+pub fn run(settings: Settings) -> Outcome {
+  var simulation = Simulation.new(settings)
+  loop {
+    event = simulation.agenda.next() else panic("there's always an inspection to come")
+    simulation.handle(event) catch violation { simulation.verdict = :broken(violation) }
+    if simulation.verdict is some(verdict) {
+      return Outcome { verdict, ended: simulation.agenda.now, site: simulation.site }
+    }
+  }
+}
+
+fn Simulation.new(settings: Settings) -> Simulation {
+  var simulation = Simulation {
+    settings,
+    rng: random.new(settings.seed),
+    site: Site.new(settings.tablets),
+    desks: Map.of_pairs(List.filled_by(settings.tablets, i => (i + 1, Desk {}))),
+    unconfirmed: settings.finds + settings.links,
+  }
+
+  simulation.plan_work()
+  simulation
+}
+
+fn Simulation.plan_work(edit self) {
+  for id in 1..=@settings.tablets { @tend_tablet(id) }
+  for _ in 0..@settings.finds { @add_sometime(:dig_up(@any_tablet())) }
+  for _ in 0..@settings.links { @add_sometime(:spot_link) }
+  @agenda.add(@settings.duration, :inspect)
+}
+
+fn Simulation.between(edit self, low: Duration, high: Duration) -> Duration {
+  Duration.from_ms(@rng.between(low.ms(), high.ms()))
+}
+
+fn Simulation.any_tablet(edit self) -> TabletId { @rng.between(1, @settings.tablets) }
+
+fn Simulation.add_sometime(edit self, event: Event) {
+  @agenda.add(@between(0s, @settings.duration), event)
+}
+
+fn Simulation.handle(edit self, event: Event) {
+  match event {
+    :dig_up(id) => @note(id, recorders.dig_up(edit @rng))
+    :spot_link => match recorders.spot_link(edit @rng, @bags) {
+      some((id, link)) => @note(id, link)
+      none => @agenda.add(1s, :spot_link)
+    }
+    :wake(id) => {
+      if @site.call(id, @agenda.now) is some(packet) { @transmit(packet) }
+      @tend_tablet(id)
+    }
+    :arrive(packet) => @arrive(packet)
+    :finish_write(node) => @finish_write(node)
+    :inspect => @inspect()
+  }
+}
+
+fn Simulation.note(edit self, id: TabletId, content: Content) {
+  @desks[id].unconfirmed.push(content)
+  @site.write(id, content) catch _ { panic("a recorder only links two different, saved finds") }
+  @tend_tablet(id)
+}
+
+// The recorder sees that these notes are saved, and writes each find's number on its bag.
+fn Simulation.confirm(edit self, id: TabletId, saved: [Note]) {
+  for i, note in saved {
+    @audit.check_receipt(note.id, @desks[id].unconfirmed[i])
+    if note.content is :find(_) { @bags.push(note.id) }
+  }
+
+  @desks[id].unconfirmed.remove_range(0, saved.size)
+  @unconfirmed -= saved.size
+}
+
+fn Simulation.transmit(edit self, packet: PacketId) {
+  @agenda.add(@between(fastest_trip, slowest_trip), :arrive(packet))
+}
+
+fn Simulation.arrive(edit self, packet: PacketId) {
+  node: Node = match @site.network.in_flight[packet] {
+    :request(_) => :registrar
+    :answer(answer) => :tablet(answer.tablet)
+  }
+
+  @site.deliver(packet, @agenda.now)
+  @tend(node)
+}
+
+fn Simulation.start_write(edit self, node: Node) {
+  if @writing.has(node) { return }
+  @writing.add(node)
+  @agenda.add(@between(fastest_write, slowest_write), :finish_write(node))
+}
+
+fn Simulation.finish_write(edit self, node: Node) {
+  @writing.swap_remove(node)
+  match node {
+    :registrar => @site.save_registrar()
+    :tablet(id) => @confirm(id, @site.save_tablet(id, @agenda.now))
+  }
+
+  @tend(node)
+}
+
+// Starts whatever a node wants done after a change: a write, a message or a timer.
+fn Simulation.tend(edit self, node: Node) {
+  match node {
+    :registrar => @tend_registrar()
+    :tablet(id) => @tend_tablet(id)
+  }
+}
+
+fn Simulation.tend_registrar(edit self) {
+  if @site.registrar is some(registrar) and not registrar.unsaved().is_empty() {
+    @start_write(:registrar)
+  }
+
+  for packet in @site.answer() {
+    :answer(answer) = @site.network.in_flight[packet] else panic("the registrar sends answers")
+    @audit.check_answer(answer, @site.ledger)
+    @transmit(packet)
+  }
+}
+
+fn Simulation.tend_tablet(edit self, id: TabletId) {
+  tablet = @site.tablet(id) else return
+  (due, has_unsaved) = (tablet.due(), tablet.has_unsaved())
+  if has_unsaved { @start_write(:tablet(id)) }
+
+  // An earlier alarm is left to ring, since a tablet that isn't due does nothing.
+  if @desks[id].alarm != due {
+    @desks[id].alarm = due
+    @agenda.add(due - @agenda.now, :wake(id))
+  }
+}
+
+fn Simulation.inspect(edit self) {
+  if @is_settled() {
+    for id in 1..=@settings.tablets {
+      tablet = @site.tablet(id) else panic("a tablet that's in sync is running")
+      @audit.check_settled(tablet.catalog, @settings.tablets)
+    }
+
+    @verdict = :settled
+  } else if @agenda.now > @deadline() {
+    @verdict = :never_settled
+  } else {
+    @agenda.add(1s, :inspect)
+  }
+}
+
+fn Simulation.is_settled(self) -> Bool {
+  if @unconfirmed > 0 { return false }
+  for id in 1..=@settings.tablets {
+    if not @site.is_in_sync(id) { return false }
+  }
+
+  true
+}
+
+// This is far more than working nodes need. It's so that a run ends if they're stuck.
+fn Simulation.deadline(self) -> Duration {
+  @settings.duration + 5m + 1s * (@settings.finds + @settings.links)
+}
