@@ -1,0 +1,58 @@
+// Puts a run's outcome into words.
+import unicode
+import ./catalog { Catalog, Number }
+import ./links
+import ./notes { Link }
+import ./simulation { Outcome, Verdict }
+
+pub fn permanent(number: Number) -> Text { "#{number}" }
+
+pub fn link_text(link: Link) -> Text { "{link.from} {link.relation.words} {link.to}" }
+
+pub fn status_text(link: Link, status: links.Status) -> Text {
+  match status {
+    :pending(missing) => "PENDING, waiting for {missing}"
+    :resolved(from, to) => "{permanent(from)} {link.relation.words} {permanent(to)}"
+  }
+}
+
+pub fn clock(time: Duration) -> Text {
+  "{time.seconds() / 60}:{(time.seconds() % 60).zero_pad(2)}.{(time.ms() % 1000).zero_pad(3)}"
+}
+
+pub fn verdict_text(verdict: Verdict, ended: Duration) -> Text {
+  match verdict {
+    :settled => "settled by {clock(ended)}, and every rule held"
+    :never_settled => "FAILED: still not settled at {clock(ended)}"
+    :broken(violation) => "FAILED at {clock(ended)}: {violation.note} {violation.rule.broken}"
+  }
+}
+
+fn section(title: Str, rows: [List<Text>]) -> Text {
+  if rows.is_empty() { return "" }
+  "{title}\n" + unicode.format_table(rows.map(row => [""] + row), []) + "\n"
+}
+
+fn catalog_text(catalog: Catalog) -> Text {
+  var find_rows = List<List<Text>>(), link_rows = List<List<Text>>()
+  for entry in catalog.entries {
+    match entry.note.content {
+      :find(label) => {
+        number = entry.number else panic("every find in a catalog has a number")
+        find_rows.push([permanent(number), "{entry.note.id}", label])
+      }
+      :link(link) => {
+        status = links.status(catalog, link)
+        link_rows.push(["{entry.note.id}:", link_text(link), status_text(link, status)])
+      }
+    }
+  }
+
+  section("Finds", find_rows) + section("Links", link_rows)
+}
+
+// The catalog that's shown is the one on the registrar's disk.
+pub fn outcome_text(outcome: Outcome) -> Text {
+  catalog = Catalog.restore(outcome.site.ledger) catch _ { panic("a site's ledger is sound") }
+  catalog_text(catalog) + "Result: {verdict_text(outcome.verdict, outcome.ended)}\n"
+}
