@@ -15,8 +15,19 @@ test "a run prints the catalog and its result" with scenarios {
 
 test "settings that make no sense are refused" with scenarios {
   with_tool(() => {
-    for arguments in ["--tablets 0", "--finds -1", "--finds 1", "--duration -1s", "--seed x", "x"] {
-      expect run_command(arguments) is CommandResult { exit_code: 2, stdout: "", .. }
-    }
+    arguments = each(
+      "--tablets 0",
+      "--finds -1",
+      "--finds 1",
+      "--duration -1s",
+      "--seed x",
+      "x",
+      "--loss 101",
+      "--repeat -1",
+      "--delay -1s",
+      "--tablets 2 --stranded 2",
+    )
+
+    expect run_command(arguments) is CommandResult { exit_code: 2, stdout: "", .. }
   })
 }

@@ -1,6 +1,7 @@
 // Puts a run's outcome into words.
 import unicode
 import ./catalog { Catalog, Number }
+import ./history { Tally }
 import ./links
 import ./notes { Link }
 import ./simulation { Outcome, Verdict }
@@ -51,8 +52,15 @@ fn catalog_text(catalog: Catalog) -> Text {
   section("Finds", find_rows) + section("Links", link_rows)
 }
 
+fn faults_text(tally: Tally) -> Text {
+  "Messages: {tally.sent} sent, {tally.lost} lost, {tally.repeated} repeated\n"
+    + "Outages: {tally.outages}\n"
+}
+
 // The catalog that's shown is the one on the registrar's disk.
 pub fn outcome_text(outcome: Outcome) -> Text {
   catalog = Catalog.restore(outcome.site.ledger) catch _ { panic("a site's ledger is sound") }
-  catalog_text(catalog) + "Result: {verdict_text(outcome.verdict, outcome.ended)}\n"
+  catalog_text(catalog)
+    + faults_text(outcome.tally)
+    + "Result: {verdict_text(outcome.verdict, outcome.ended)}\n"
 }

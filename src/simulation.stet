@@ -2,13 +2,13 @@
 import random { Rng }
 import ./agenda { Agenda }
 import ./audit { Audit, Violation }
+import ./history { Envelope, Happening, Tally }
 import ./notes { Content, Note, NoteId, TabletId }
 import ./recorders
 import ./settings { Settings }
 import ./site { PacketId, Site }
+import ./weather { Weather, time_between }
 
-const fastest_trip = 10ms
-const slowest_trip = 50ms
 const fastest_write = 5ms
 const slowest_write = 200ms
 
@@ -20,6 +20,7 @@ type Event =
   | wake(TabletId)
   | arrive(PacketId)
   | finish_write(Node)
+  | outage(TabletId)
   | inspect
 
 // What the simulation keeps for each tablet, beside the site.
@@ -30,18 +31,20 @@ data Desk {
 
 pub type Verdict = settled | never_settled | broken(Violation)
 
-pub data Outcome { verdict: Verdict, ended: Duration, site: Site }
+pub data Outcome { verdict: Verdict, ended: Duration, site: Site, tally: Tally }
 
 type Simulation {
   settings: Settings,
   rng: Rng,
   site: Site,
+  weather: Weather,
   desks: Map<TabletId, Desk>,
   unconfirmed: Int,  // how many of the day's notes no recorder has yet seen saved
   agenda: Agenda<Event> = Agenda.new(),
   audit: Audit = Audit.new(),
   bags: List<NoteId> = [],
   writing: Set<Node> = Set(),
+  tally: Tally = Tally {},
   verdict: Verdict? = none,
 }
 
@@ -51,7 +54,12 @@ pub fn run(settings: Settings) -> Outcome {
     event = simulation.agenda.next() else panic("there's always an inspection to come")
     simulation.handle(event) catch violation { simulation.verdict = :broken(violation) }
     if simulation.verdict is some(verdict) {
-      return Outcome { verdict, ended: simulation.agenda.now, site: simulation.site }
+      return Outcome {
+        verdict,
+        ended: simulation.agenda.now,
+        site: simulation.site,
+        tally: simulation.tally,
+      }
     }
   }
 }
@@ -61,11 +69,13 @@ fn Simulation.new(settings: Settings) -> Simulation {
     settings,
     rng: random.new(settings.seed),
     site: Site.new(settings.tablets),
+    weather: Weather.new(settings),
     desks: Map.of_pairs(List.filled_by(settings.tablets, i => (i + 1, Desk {}))),
     unconfirmed: settings.finds + settings.links,
   }
 
   simulation.plan_work()
+  simulation.plan_faults()
   simulation
 }
 
@@ -76,14 +86,16 @@ fn Simulation.plan_work(edit self) {
   @agenda.add(@settings.duration, :inspect)
 }
 
-fn Simulation.between(edit self, low: Duration, high: Duration) -> Duration {
-  Duration.from_ms(@rng.between(low.ms(), high.ms()))
+fn Simulation.plan_faults(edit self) {
+  for _ in 0..@settings.outages { @add_sometime(:outage(@any_tablet())) }
 }
+
+fn Simulation.record(edit self, happening: Happening) { @tally.count(happening) }
 
 fn Simulation.any_tablet(edit self) -> TabletId { @rng.between(1, @settings.tablets) }
 
 fn Simulation.add_sometime(edit self, event: Event) {
-  @agenda.add(@between(0s, @settings.duration), event)
+  @agenda.add(time_between(edit @rng, 0s, @settings.duration), event)
 }
 
 fn Simulation.handle(edit self, event: Event) {
@@ -99,6 +111,7 @@ fn Simulation.handle(edit self, event: Event) {
     }
     :arrive(packet) => @arrive(packet)
     :finish_write(node) => @finish_write(node)
+    :outage(id) => @record(:out_of_range(id, @weather.start_outage(edit @rng, id, @agenda.now)))
     :inspect => @inspect()
   }
 }
@@ -121,15 +134,37 @@ fn Simulation.confirm(edit self, id: TabletId, saved: [Note]) {
 }
 
 fn Simulation.transmit(edit self, packet: PacketId) {
-  @agenda.add(@between(fastest_trip, slowest_trip), :arrive(packet))
+  envelope = Envelope.of(@site.network.in_flight[packet])
+  @record(:sent(envelope))
+  match @weather.fate(edit @rng, envelope.tablet(), @agenda.now) {
+    :lost => @lose(packet, envelope)
+    :arrives(trip) => @agenda.add(trip, :arrive(packet))
+    :arrives_twice(trip, second_trip) => {
+      @record(:repeated(envelope))
+      @agenda.add(trip, :arrive(packet))
+      @agenda.add(second_trip, :arrive(@site.repeat(packet)))
+    }
+  }
+}
+
+fn Simulation.lose(edit self, packet: PacketId, envelope: Envelope) {
+  @site.lose(packet)
+  @record(:lost(envelope))
 }
 
 fn Simulation.arrive(edit self, packet: PacketId) {
-  node: Node = match @site.network.in_flight[packet] {
-    :request(_) => :registrar
-    :answer(answer) => :tablet(answer.tablet)
+  envelope = Envelope.of(@site.network.in_flight[packet])
+  node: Node = match envelope {
+    :request(_, _, _) => :registrar
+    :answer(id, _, _) => :tablet(id)
   }
 
+  if node is :tablet(id) and not @weather.is_in_range(id, @agenda.now) {
+    @lose(packet, envelope)
+    return
+  }
+
+  @record(:delivered(envelope))
   @site.deliver(packet, @agenda.now)
   @tend(node)
 }
@@ -137,7 +172,7 @@ fn Simulation.arrive(edit self, packet: PacketId) {
 fn Simulation.start_write(edit self, node: Node) {
   if @writing.has(node) { return }
   @writing.add(node)
-  @agenda.add(@between(fastest_write, slowest_write), :finish_write(node))
+  @agenda.add(time_between(edit @rng, fastest_write, slowest_write), :finish_write(node))
 }
 
 fn Simulation.finish_write(edit self, node: Node) {
@@ -184,9 +219,9 @@ fn Simulation.tend_tablet(edit self, id: TabletId) {
 
 fn Simulation.inspect(edit self) {
   if @is_settled() {
-    for id in 1..=@settings.tablets {
+    for id in 1..=@settings.reachable() {
       tablet = @site.tablet(id) else panic("a tablet that's in sync is running")
-      @audit.check_settled(tablet.catalog, @settings.tablets)
+      @audit.check_settled(tablet.catalog, @settings.reachable())
     }
 
     @verdict = :settled
@@ -198,8 +233,8 @@ fn Simulation.inspect(edit self) {
 }
 
 fn Simulation.is_settled(self) -> Bool {
-  if @unconfirmed > 0 { return false }
-  for id in 1..=@settings.tablets {
+  if @agenda.now <= @weather.quiet_at or @unconfirmed > 0 { return false }
+  for id in 1..=@settings.reachable() {
     if not @site.is_in_sync(id) { return false }
   }
 
@@ -208,5 +243,5 @@ fn Simulation.is_settled(self) -> Bool {
 
 // This is far more than working nodes need. It's so that a run ends if they're stuck.
 fn Simulation.deadline(self) -> Duration {
-  @settings.duration + 5m + 1s * (@settings.finds + @settings.links)
+  @weather.quiet_at + 5m + 1s * (@settings.finds + @settings.links)
 }

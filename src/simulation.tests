@@ -1,3 +1,7 @@
+import ./catalog { Catalog }
+import ./links
+import ./settings { Percent }
+
 type Tablets = Int where 1 <= it <= 4
 type Finds = Int where 2 <= it <= 40
 type Links = Int where 0 <= it <= 20
@@ -17,9 +21,13 @@ test "every find is numbered, and every tablet ends with the same catalog" (
   seed: Int,
   tablets: Tablets,
   finds: Finds,
-  links: Links,
+  link_count: Links,
+  loss: Percent,
+  repeat: Percent,
+  delay_seconds: u8,
 ) {
-  expect_complete(Settings { seed, tablets, finds, links })
+  delay = 1s * delay_seconds
+  expect_complete(Settings { seed, tablets, finds, links: link_count, loss, repeat, delay })
 }
 
 test "a dig with no finds settles" { expect_complete(Settings { finds: 0, links: 0 }) }
@@ -32,4 +40,36 @@ test "a seed repeats its run, and another seed gives another" {
   ledger = run(Settings { seed: 7 }).site.ledger
   expect run(Settings { seed: 7 }).site.ledger == ledger
   expect run(Settings { seed: 8 }).site.ledger != ledger
+}
+
+test "a network that loses everything until evening, or repeats everything hours late" {
+  expect_complete(Settings { loss: 100, duration: 8h })
+  expect_complete(Settings { loss: 0, repeat: 100, delay: 2h })
+}
+
+test "the faults really happen, and every message is accounted for" {
+  Outcome { tally, site, .. } = run(Settings {})
+  expect tally.lost > 0 and tally.repeated > 0 and tally.outages == 3
+  expect tally.sent + tally.repeated == tally.lost + tally.delivered + site.network.in_flight.size
+}
+
+test "just the links to a stranded tablet's finds stay pending" {
+  outcome = run(Settings { seed: each(1..=10), finds: 40, links: 60, stranded: 1 })
+  expect outcome.verdict == :settled
+  expect outcome.site.tablet(3)?.catalog.entries == []
+
+  catalog = Catalog.restore(outcome.site.ledger)
+  var pending = 0
+  for entry in catalog.entries {
+    :link(link) = entry.note.content else continue
+    status = links.status(catalog, link)
+    if link.to.tablet == 3 {
+      expect status == :pending(link.to)
+      pending += 1
+    } else {
+      expect status is :resolved(_, _)
+    }
+  }
+
+  expect pending > 0
 }
