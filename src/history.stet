@@ -2,6 +2,8 @@
 import ./notes { TabletId }
 import ./site { Message }
 
+pub type Node = registrar | tablet(TabletId)
+
 // What a message is about, without its contents.
 pub type Envelope =
   | request(tablet: TabletId, have: Size, notes: Size)
@@ -26,6 +28,8 @@ pub type Happening =
   | repeated(Envelope)
   | delivered(Envelope)
   | out_of_range(TabletId, until: Duration)
+  | crashed(Node, was_writing: Bool)
+  | restarted(Node)
 
 pub data Tally {
   sent: Int = 0,
@@ -33,6 +37,8 @@ pub data Tally {
   repeated: Int = 0,
   delivered: Int = 0,
   outages: Int = 0,
+  crashes: Int = 0,
+  interrupted_writes: Int = 0,
 }
 
 pub fn Tally.count(edit self, happening: Happening) {
@@ -42,5 +48,10 @@ pub fn Tally.count(edit self, happening: Happening) {
     :repeated(_) => @repeated += 1
     :delivered(_) => @delivered += 1
     :out_of_range(_, _) => @outages += 1
+    :crashed(_, was_writing) => {
+      @crashes += 1
+      if was_writing { @interrupted_writes += 1 }
+    }
+    :restarted(_) => {}
   }
 }

@@ -55,6 +55,7 @@ fn catalog_text(catalog: Catalog) -> Text {
 fn faults_text(tally: Tally) -> Text {
   "Messages: {tally.sent} sent, {tally.lost} lost, {tally.repeated} repeated\n"
     + "Outages: {tally.outages}\n"
+    + "Crashes: {tally.crashes}, of which {tally.interrupted_writes} cut a write short\n"
 }
 
 // The catalog that's shown is the one on the registrar's disk.

@@ -15,6 +15,7 @@ pub data Settings {
   repeat: Percent = 10,      // the percentage of the rest that arrive twice
   delay: Span = 10s,         // one message in four is late by up to this much
   outages: Size = 3,         // how often a tablet goes out of range
+  crashes: Size = 6,         // at most how often a node crashes
   stranded: Size = 0,        // how many of the tablets are never in range
 }
   where links == 0 or finds >= 2, "a link needs two finds, so give --links 0 or more --finds",

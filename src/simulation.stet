@@ -2,17 +2,18 @@
 import random { Rng }
 import ./agenda { Agenda }
 import ./audit { Audit, Violation }
-import ./history { Envelope, Happening, Tally }
+import ./history { Envelope, Happening, Node, Tally }
 import ./notes { Content, Note, NoteId, TabletId }
 import ./recorders
 import ./settings { Settings }
 import ./site { PacketId, Site }
+import ./tablet { Tablet }
 import ./weather { Weather, time_between }
 
 const fastest_write = 5ms
 const slowest_write = 200ms
-
-pub type Node = registrar | tablet(TabletId)
+const fastest_restart = 1s  // By then, the end of a write that the crash cut short has gone by.
+const slowest_restart = 10s
 
 type Event =
   | dig_up(TabletId)
@@ -21,11 +22,15 @@ type Event =
   | arrive(PacketId)
   | finish_write(Node)
   | outage(TabletId)
+  | crash(Node)
+  | crash_in_next_write(Node)
+  | restart(Node)
   | inspect
 
 // What the simulation keeps for each tablet, beside the site.
 data Desk {
   unconfirmed: List<Content> = [],  // what the recorder has noted, and not yet seen saved
+  confirmed: Size = 0,              // how many notes the recorder has seen saved
   alarm: Duration? = none,          // when the tablet was last set to wake
 }
 
@@ -44,6 +49,8 @@ type Simulation {
   audit: Audit = Audit.new(),
   bags: List<NoteId> = [],
   writing: Set<Node> = Set(),
+  doomed: Set<Node> = Set(),  // these will crash in their next write
+  down: Set<Node> = Set(),
   tally: Tally = Tally {},
   verdict: Verdict? = none,
 }
@@ -88,6 +95,12 @@ fn Simulation.plan_work(edit self) {
 
 fn Simulation.plan_faults(edit self) {
   for _ in 0..@settings.outages { @add_sometime(:outage(@any_tablet())) }
+
+  // Writes are brief and are where a crash does most harm, so half the crashes wait for one.
+  for _ in 0..@settings.crashes {
+    node: Node = if @rng.below(3) == 0 { :registrar } else { :tablet(@any_tablet()) }
+    @add_sometime(if @rng.below(2) == 0 { :crash(node) } else { :crash_in_next_write(node) })
+  }
 }
 
 fn Simulation.record(edit self, happening: Happening) { @tally.count(happening) }
@@ -112,14 +125,22 @@ fn Simulation.handle(edit self, event: Event) {
     :arrive(packet) => @arrive(packet)
     :finish_write(node) => @finish_write(node)
     :outage(id) => @record(:out_of_range(id, @weather.start_outage(edit @rng, id, @agenda.now)))
+    :crash(node) => @crash(node)
+    :crash_in_next_write(node) => @doomed.add(node)
+    :restart(node) => @restart(node)
     :inspect => @inspect()
   }
 }
 
 fn Simulation.note(edit self, id: TabletId, content: Content) {
   @desks[id].unconfirmed.push(content)
-  @site.write(id, content) catch _ { panic("a recorder only links two different, saved finds") }
+  if @down.has(:tablet(id)) { return }
+  enter(edit @site, id, content)
   @tend_tablet(id)
+}
+
+fn enter(edit site: Site, id: TabletId, content: Content) {
+  site.write(id, content) catch _ { panic("a recorder only links two different, saved finds") }
 }
 
 // The recorder sees that these notes are saved, and writes each find's number on its bag.
@@ -130,6 +151,7 @@ fn Simulation.confirm(edit self, id: TabletId, saved: [Note]) {
   }
 
   @desks[id].unconfirmed.remove_range(0, saved.size)
+  @desks[id].confirmed += saved.size
   @unconfirmed -= saved.size
 }
 
@@ -159,7 +181,7 @@ fn Simulation.arrive(edit self, packet: PacketId) {
     :answer(id, _, _) => :tablet(id)
   }
 
-  if node is :tablet(id) and not @weather.is_in_range(id, @agenda.now) {
+  if @down.has(node) or (node is :tablet(id) and not @weather.is_in_range(id, @agenda.now)) {
     @lose(packet, envelope)
     return
   }
@@ -176,13 +198,65 @@ fn Simulation.start_write(edit self, node: Node) {
 }
 
 fn Simulation.finish_write(edit self, node: Node) {
+  if @doomed.has(node) and @agenda.now < @settings.duration {
+    @doomed.swap_remove(node)
+    @crash(node)
+  }
+
   @writing.swap_remove(node)
+  if @down.has(node) { return }
   match node {
     :registrar => @site.save_registrar()
     :tablet(id) => @confirm(id, @site.save_tablet(id, @agenda.now))
   }
 
   @tend(node)
+}
+
+// None, some or all of what the node was writing reaches its disk.
+fn Simulation.crash(edit self, node: Node) {
+  if @down.has(node) { return }
+  match node {
+    :registrar => {
+      registrar = @site.registrar else panic("a node that isn't down is running")
+      @site.crash_registrar(@rng.between(0, registrar.unsaved().size))
+    }
+    :tablet(id) => {
+      unsaved = @running(id).unsaved()
+      @site.crash_tablet(
+        id,
+        @rng.between(0, unsaved.lines.size),
+        @rng.between(0, unsaved.entries.size),
+      )
+      @desks[id].alarm = none
+    }
+  }
+
+  @down.add(node)
+  @record(:crashed(node, was_writing: @writing.has(node)))
+  @agenda.add(time_between(edit @rng, fastest_restart, slowest_restart), :restart(node))
+}
+
+fn Simulation.restart(edit self, node: Node) {
+  @down.swap_remove(node)
+  @record(:restarted(node))
+  match node {
+    :registrar => @site.restart_registrar()
+    :tablet(id) => {
+      @site.restart_tablet(id, @agenda.now)
+
+      // The recorder looks for what survived the crash, and enters the rest again.
+      notebook = @running(id).notebook
+      @confirm(id, notebook.saved_notes(@desks[id].confirmed, notebook.saved))
+      for content in @desks[id].unconfirmed { enter(edit @site, id, content) }
+    }
+  }
+
+  @tend(node)
+}
+
+fn Simulation.running(self, id: TabletId) -> read Tablet {
+  @site.tablet(id) else panic("a node that isn't down is running")
 }
 
 // Starts whatever a node wants done after a change: a write, a message or a timer.
@@ -220,8 +294,7 @@ fn Simulation.tend_tablet(edit self, id: TabletId) {
 fn Simulation.inspect(edit self) {
   if @is_settled() {
     for id in 1..=@settings.reachable() {
-      tablet = @site.tablet(id) else panic("a tablet that's in sync is running")
-      @audit.check_settled(tablet.catalog, @settings.reachable())
+      @audit.check_settled(@running(id).catalog, @settings.reachable())
     }
 
     @verdict = :settled
@@ -233,7 +306,7 @@ fn Simulation.inspect(edit self) {
 }
 
 fn Simulation.is_settled(self) -> Bool {
-  if @agenda.now <= @weather.quiet_at or @unconfirmed > 0 { return false }
+  if @agenda.now <= @weather.quiet_at or @unconfirmed > 0 or not @down.is_empty() { return false }
   for id in 1..=@settings.reachable() {
     if not @site.is_in_sync(id) { return false }
   }

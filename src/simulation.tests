@@ -25,9 +25,19 @@ test "every find is numbered, and every tablet ends with the same catalog" (
   loss: Percent,
   repeat: Percent,
   delay_seconds: u8,
+  crashes: u8,
 ) {
   delay = 1s * delay_seconds
-  expect_complete(Settings { seed, tablets, finds, links: link_count, loss, repeat, delay })
+  expect_complete(Settings {
+    seed,
+    tablets,
+    finds,
+    links: link_count,
+    loss,
+    repeat,
+    delay,
+    crashes,
+  })
 }
 
 test "a dig with no finds settles" { expect_complete(Settings { finds: 0, links: 0 }) }
@@ -50,6 +60,7 @@ test "a network that loses everything until evening, or repeats everything hours
 test "the faults really happen, and every message is accounted for" {
   Outcome { tally, site, .. } = run(Settings {})
   expect tally.lost > 0 and tally.repeated > 0 and tally.outages == 3
+  expect tally.crashes > 0
   expect tally.sent + tally.repeated == tally.lost + tally.delivered + site.network.in_flight.size
 }
 
@@ -72,4 +83,10 @@ test "just the links to a stranded tablet's finds stay pending" {
   }
 
   expect pending > 0
+}
+
+test "a busy dig whose nodes keep crashing in the middle of writes" {
+  settings = Settings { seed: each(1..=5), finds: 300, links: 100, duration: 1m, crashes: 60 }
+  expect_complete(settings)
+  expect run(settings).tally.interrupted_writes >= 5
 }
