@@ -1,5 +1,7 @@
 // The things that happen in a run, and a count of them.
-import ./notes { TabletId }
+import ./catalog { Number }
+import ./links
+import ./notes { Link, Note, NoteId, TabletId }
 import ./site { Message }
 
 pub type Node = registrar | tablet(TabletId)
@@ -23,6 +25,10 @@ pub fn Envelope.tablet(self) -> TabletId {
 }
 
 pub type Happening =
+  | noted(Note)
+  | numbered(NoteId, Number)
+  | early_link(NoteId)  // it reached the registrar before a find that it names
+  | link_changed(NoteId, Link, links.Status)
   | sent(Envelope)
   | lost(Envelope)
   | repeated(Envelope)
@@ -32,6 +38,11 @@ pub type Happening =
   | restarted(Node)
 
 pub data Tally {
+  finds: Int = 0,
+  numbered: Int = 0,
+  links: Int = 0,
+  early_links: Int = 0,
+  resolved_links: Int = 0,
   sent: Int = 0,
   lost: Int = 0,
   repeated: Int = 0,
@@ -43,6 +54,10 @@ pub data Tally {
 
 pub fn Tally.count(edit self, happening: Happening) {
   match happening {
+    :noted(note) => if note.content is :find(_) { @finds += 1 } else { @links += 1 }
+    :numbered(_, _) => @numbered += 1
+    :early_link(_) => @early_links += 1
+    :link_changed(_, _, status) => if status is :resolved(_, _) { @resolved_links += 1 }
     :sent(_) => @sent += 1
     :lost(_) => @lost += 1
     :repeated(_) => @repeated += 1

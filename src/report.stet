@@ -52,8 +52,11 @@ fn catalog_text(catalog: Catalog) -> Text {
   section("Finds", find_rows) + section("Links", link_rows)
 }
 
-fn faults_text(tally: Tally) -> Text {
-  "Messages: {tally.sent} sent, {tally.lost} lost, {tally.repeated} repeated\n"
+fn tally_text(tally: Tally) -> Text {
+  "Finds: {tally.finds} recorded, {tally.numbered} numbered\n"
+    + "Links: {tally.links} noted, {tally.resolved_links} resolved, "
+    + "{tally.early_links} reached the registrar before their find\n"
+    + "Messages: {tally.sent} sent, {tally.lost} lost, {tally.repeated} repeated\n"
     + "Outages: {tally.outages}\n"
     + "Crashes: {tally.crashes}, of which {tally.interrupted_writes} cut a write short\n"
 }
@@ -62,6 +65,6 @@ fn faults_text(tally: Tally) -> Text {
 pub fn outcome_text(outcome: Outcome) -> Text {
   catalog = Catalog.restore(outcome.site.ledger) catch _ { panic("a site's ledger is sound") }
   catalog_text(catalog)
-    + faults_text(outcome.tally)
+    + tally_text(outcome.tally)
     + "Result: {verdict_text(outcome.verdict, outcome.ended)}\n"
 }

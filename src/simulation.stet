@@ -3,6 +3,7 @@ import random { Rng }
 import ./agenda { Agenda }
 import ./audit { Audit, Violation }
 import ./history { Envelope, Happening, Node, Tally }
+import ./ledger_news { LedgerNews }
 import ./notes { Content, Note, NoteId, TabletId }
 import ./recorders
 import ./settings { Settings }
@@ -51,6 +52,7 @@ type Simulation {
   writing: Set<Node> = Set(),
   doomed: Set<Node> = Set(),  // these will crash in their next write
   down: Set<Node> = Set(),
+  ledger_news: LedgerNews = LedgerNews.new(),
   tally: Tally = Tally {},
   verdict: Verdict? = none,
 }
@@ -147,6 +149,7 @@ fn enter(edit site: Site, id: TabletId, content: Content) {
 fn Simulation.confirm(edit self, id: TabletId, saved: [Note]) {
   for i, note in saved {
     @audit.check_receipt(note.id, @desks[id].unconfirmed[i])
+    @record(:noted(note))
     if note.content is :find(_) { @bags.push(note.id) }
   }
 
@@ -268,7 +271,10 @@ fn Simulation.tend(edit self, node: Node) {
 }
 
 fn Simulation.tend_registrar(edit self) {
-  if @site.registrar is some(registrar) and not registrar.unsaved().is_empty() {
+  registrar = @site.registrar else return
+  if registrar.unsaved().is_empty() {
+    for happening in @ledger_news.catch_up(registrar.catalog) { @record(happening) }
+  } else {
     @start_write(:registrar)
   }
 

@@ -14,6 +14,8 @@ fn expect_complete(settings: Settings) {
   ledger = outcome.site.ledger
   expect ledger.filter_map(entry => entry.number) == List.filled_by(settings.finds, i => i + 1)
   expect ledger.size == settings.finds + settings.links
+  expect (outcome.tally.finds, outcome.tally.numbered) == (settings.finds, settings.finds)
+  expect (outcome.tally.links, outcome.tally.resolved_links) == (settings.links, settings.links)
   for id in 1..=settings.tablets { expect outcome.site.tablet(id)?.catalog.entries == ledger }
 }
 
@@ -88,5 +90,6 @@ test "just the links to a stranded tablet's finds stay pending" {
 test "a busy dig whose nodes keep crashing in the middle of writes" {
   settings = Settings { seed: each(1..=5), finds: 300, links: 100, duration: 1m, crashes: 60 }
   expect_complete(settings)
-  expect run(settings).tally.interrupted_writes >= 5
+  tally = run(settings).tally
+  expect tally.interrupted_writes >= 5 and tally.early_links > 0
 }

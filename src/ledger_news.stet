@@ -1,0 +1,39 @@
+// Follows the registrar's catalog as it grows, to tell which finds were numbered and when each link
+// was pending or resolved. It's only for the report, and no node depends on it.
+import ./catalog { Catalog }
+import ./history { Happening }
+import ./links
+import ./notes { Link, NoteId }
+
+pub type LedgerNews {
+  seen: Size = 0,
+  waiting: Map<NoteId, List<(NoteId, Link)>> = Map(),  // pending links, by the find that they lack
+}
+
+pub fn LedgerNews.new() -> LedgerNews { LedgerNews {} }
+
+// Call this only when the whole catalog is saved, so that a crash can't take back the news.
+pub fn LedgerNews.catch_up(edit self, catalog: Catalog) -> List<Happening> {
+  var news = List<Happening>(), changed = List<(NoteId, Link)>()
+  for entry in catalog.entries[@seen..] {
+    id = entry.note.id
+    if entry.number is some(number) {
+      news.push(:numbered(id, number))
+      if @waiting.swap_remove(id) is some(waiting) { changed.extend(waiting) }
+    }
+
+    if entry.note.content is :link(link) {
+      changed.push((id, link))
+      if links.status(catalog, link) is :pending(_) { news.push(:early_link(id)) }
+    }
+  }
+
+  for (id, link) in changed {
+    status = links.status(catalog, link)
+    news.push(:link_changed(id, link, status))
+    if status is :pending(missing) { @waiting.get_or_insert(missing, []).push((id, link)) }
+  }
+
+  @seen = catalog.entries.size
+  news
+}

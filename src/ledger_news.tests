@@ -1,0 +1,18 @@
+import ./samples { find, id, joins, link }
+
+test "a link that comes before both its finds waits for each in turn" {
+  var catalog = Catalog.new(), news = LedgerNews.new()
+  joined = joins(id(1, 1), id(2, 1))
+  catalog.enter(link(3, 1, joined.from, joined.to))
+  expect news.catch_up(catalog)
+    == [:early_link(id(3, 1)), :link_changed(id(3, 1), joined, :pending(id(1, 1)))]
+  expect news.catch_up(catalog) == []
+
+  catalog.enter(find(1, 1))
+  expect news.catch_up(catalog)
+    == [:numbered(id(1, 1), 1), :link_changed(id(3, 1), joined, :pending(id(2, 1)))]
+
+  catalog.enter(find(2, 1))
+  expect news.catch_up(catalog)
+    == [:numbered(id(2, 1), 2), :link_changed(id(3, 1), joined, :resolved(1, 2))]
+}
