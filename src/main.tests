@@ -31,3 +31,15 @@ test "settings that make no sense are refused" with scenarios {
     expect run_command(arguments) is CommandResult { exit_code: 2, stdout: "", .. }
   })
 }
+
+test "a trace shows a link waiting and then resolving, and doesn't change the run" with scenarios {
+  with_tool(() => {
+    // Nothing gets through until evening, when the tablets upload one after another.
+    traced = run_command("--loss 100 --trace").stdout
+    expect traced.ends_with("\n\n" + run_command("--loss 100").stdout)
+
+    pending = traced.lines().first_where(line => line.contains("PENDING")) else panic("none waited")
+    (link, _) = pending[11..].cut(':')
+    expect traced.contains("{link}: #")
+  })
+}

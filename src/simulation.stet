@@ -54,14 +54,23 @@ type Simulation {
   down: Set<Node> = Set(),
   ledger_news: LedgerNews = LedgerNews.new(),
   tally: Tally = Tally {},
+  unreported: List<Happening> = [],
   verdict: Verdict? = none,
 }
 
 pub fn run(settings: Settings) -> Outcome {
+  run_watched(settings, (_, _) => {})
+}
+
+// Passes `watch` each thing that happens, with its time.
+pub fn run_watched<E>(settings: Settings, watch: fn(Duration, Happening) fails E) -> Outcome {
   var simulation = Simulation.new(settings)
   loop {
     event = simulation.agenda.next() else panic("there's always an inspection to come")
     simulation.handle(event) catch violation { simulation.verdict = :broken(violation) }
+    for happening in simulation.unreported { watch(simulation.agenda.now, happening) }
+    simulation.unreported.clear()
+
     if simulation.verdict is some(verdict) {
       return Outcome {
         verdict,
@@ -105,7 +114,10 @@ fn Simulation.plan_faults(edit self) {
   }
 }
 
-fn Simulation.record(edit self, happening: Happening) { @tally.count(happening) }
+fn Simulation.record(edit self, take happening: Happening) {
+  @tally.count(happening)
+  @unreported.push(happening)
+}
 
 fn Simulation.any_tablet(edit self) -> TabletId { @rng.between(1, @settings.tablets) }
 
