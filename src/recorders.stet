@@ -9,14 +9,13 @@ pub fn dig_up(edit rng: Rng) -> Content {
   :find("{kinds[rng.below(kinds.size)]} {rng.between(1, 3)}")
 }
 
-// Links any bag to one of the newest, which may not have been uploaded yet. Returns the link with
+// Links an older bag to the newest, which may not have been uploaded yet. Returns the link with
 // the tablet that it is noted on.
 pub fn spot_link(edit rng: Rng, bags: [NoteId]) -> (TabletId, Content)? {
   if bags.size < 2 { return none }
-  to = bags.size - 1 - rng.below(min(bags.size, 3))
-  from = (to + rng.between(1, bags.size - 1)) % bags.size
+  (from, to) = (bags[rng.below(bags.size - 1)], bags[bags.size - 1])
   relation = Relation.all[rng.below(Relation.all.size)]
-  (bags[from].tablet, :link(Link { from: bags[from], relation, to: bags[to] }))
+  (from.tablet, :link(Link { from, relation, to }))
 }
 
 test "a link joins two different bags, and is noted on the first one's tablet" (seed: Int) {

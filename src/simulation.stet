@@ -99,8 +99,14 @@ fn Simulation.new(settings: Settings) -> Simulation {
 
 fn Simulation.plan_work(edit self) {
   for id in 1..=@settings.tablets { @tend_tablet(id) }
-  for _ in 0..@settings.finds { @add_sometime(:dig_up(@any_tablet())) }
-  for _ in 0..@settings.links { @add_sometime(:spot_link) }
+  find_times = List.filled_by(@settings.finds, _ => time_between(edit @rng, 0s, @settings.duration))
+  for time in find_times { @agenda.add(time, :dig_up(@any_tablet())) }
+
+  // A link is spotted just after a find is bagged, so the two often race to the registrar.
+  for _ in 0..@settings.links {
+    @agenda.add(find_times[@rng.below(find_times.size)] + slowest_write, :spot_link)
+  }
+
   @agenda.add(@settings.duration, :inspect)
 }
 

@@ -93,3 +93,8 @@ test "a busy dig whose nodes keep crashing in the middle of writes" {
   tally = run(settings).tally
   expect tally.interrupted_writes >= 5 and tally.early_links > 0
 }
+
+test "most ordinary runs have a link that arrives before its find" {
+  early = List.filled_by(20, seed => run(Settings { seed }).tally.early_links)
+  expect early.count(count => count > 0) > 10
+}
