@@ -6,11 +6,17 @@ import ./settings { Settings }
 import ./simulation
 import ./trace
 
+type RunCount = Int where it >= 1
+
 // Simulates a dig whose tablets get permanent numbers for their finds from one registrar.
 data Options {
   settings: Settings,
-  trace: Bool,  // print each thing that happens
+  trace: Bool,      // print each thing that happens
+  runs: RunCount?,  // try this many seeds, from --seed on, and print a line for each
 }
+  where not (trace and runs is not none), "--trace is for one run, so it can't go with --runs",
+    if runs is some(count) { settings.seed.checked_add(count - 1) is not none },
+    "--runs goes past the last seed"
 
 Options is cli.Cli
 
@@ -25,9 +31,29 @@ fn print_run(options: Options, print: fn([u8]) fails io.Error) -> Bool {
   outcome.verdict is :settled
 }
 
+// Returns whether every run settled with no rule broken.
+fn print_runs(first: Settings, runs: RunCount, print: fn([u8]) fails io.Error) -> Bool {
+  var passed = 0
+  for i in 0..runs {
+    seed = first.seed + i
+    outcome = simulation.run(Settings { ..first, seed })
+    if outcome.verdict is :settled { passed += 1 }
+    print("seed {seed}: {report.verdict_text(outcome.verdict, outcome.ended)}\n")
+  }
+
+  print("Result: {passed.with_commas()} of {runs.with_noun("run", "runs")} passed\n")
+  passed == runs
+}
+
 fn main() -> u8 {
   options = cli.read<Options>("findsync") catch e { return cli.report(e) }
   var passed = false
-  io.with_stdout(print => passed = print_run(options, print))
+  io.with_stdout(print => {
+    passed = match options.runs {
+      some(runs) => print_runs(options.settings, runs, print)
+      none => print_run(options, print)
+    }
+  })
+
   if passed { 0 } else { 1 }
 }

@@ -25,6 +25,9 @@ test "settings that make no sense are refused" with scenarios {
       "--loss 101",
       "--repeat -1",
       "--delay -1s",
+      "--runs 0",
+      "--runs 2 --trace",
+      "--runs 2 --seed 9223372036854775807",
       "--tablets 2 --stranded 2",
     )
 
@@ -41,5 +44,20 @@ test "a trace shows a link waiting and then resolving, and doesn't change the ru
     pending = traced.lines().first_where(line => line.contains("PENDING")) else panic("none waited")
     (link, _) = pending[11..].cut(':')
     expect traced.contains("{link}: #")
+  })
+}
+
+test "--runs gives each seed the result that it has alone" with scenarios {
+  with_tool(() => {
+    var expected = ""
+    for seed in [7, 8] {
+      (_, some(result)) =
+        run_command("--seed {seed}").stdout.cut_text("Result: ") else panic("none")
+      expected.add("seed {seed}: {result}")
+    }
+
+    expect run_command("--seed 7 --runs 2")
+      == CommandResult { stdout: expected + "Result: 2 of 2 runs passed\n" }
+    expect run_command("--runs 1 --seed 9223372036854775807").exit_code == 0
   })
 }
