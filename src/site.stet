@@ -150,6 +150,13 @@ pub fn Site.save_registrar(edit self) {
 
 // A tablet's disk finishes a write. Returns the notes that its recorder now sees as saved.
 pub fn Site.save_tablet(edit self, id: TabletId, now: Duration) -> List<Note> {
+  // Each is on the disk under its id, and on a line that was never saved before.
+  claim every note in result {
+    note.id.tablet == id
+      and is_genuine(note, @stations)
+      and note.id.line > (old @stations)[id].disk.lines.size
+  }
+
   edit station = @stations[id]
   edit tablet = station.running else return []
   unsaved = tablet.unsaved()
