@@ -65,20 +65,17 @@ pub fn run(settings: Settings) -> Outcome {
 // Passes `watch` each thing that happens, with its time.
 pub fn run_watched<E>(settings: Settings, watch: fn(Duration, Happening) fails E) -> Outcome {
   var simulation = Simulation.new(settings)
-  loop {
-    event = simulation.agenda.next() else panic("there's always an inspection to come")
-    simulation.handle(event) catch violation { simulation.verdict = :broken(violation) }
-    for happening in simulation.unreported { watch(simulation.agenda.now, happening) }
-    simulation.unreported.clear()
+  verdict = simulation.run_to_end(watch)
+  Outcome { verdict, ended: simulation.agenda.now, site: simulation.site, tally: simulation.tally }
+}
 
-    if simulation.verdict is some(verdict) {
-      return Outcome {
-        verdict,
-        ended: simulation.agenda.now,
-        site: simulation.site,
-        tally: simulation.tally,
-      }
-    }
+fn Simulation.run_to_end<E>(edit self, watch: fn(Duration, Happening) fails E) -> Verdict {
+  loop {
+    event = @agenda.next() else panic("there's always an inspection to come")
+    @handle(event) catch violation { @verdict = :broken(violation) }
+    for happening in @unreported { watch(@agenda.now, happening) }
+    @unreported.clear()
+    if @verdict is some(verdict) { return verdict }
   }
 }
 

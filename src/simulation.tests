@@ -98,3 +98,17 @@ test "most ordinary runs have a link that arrives before its find" {
   early = List.filled_by(20, seed => run(Settings { seed }).tally.early_links)
   expect early.count(count => count > 0) > 10
 }
+
+test "a run that breaks a rule is reported as failed" {
+  var simulation = Simulation.new(Settings { tablets: 1 })
+  first = NoteId { tablet: 1, line: 1 }
+  simulation.audit.check_receipt(first, :find("an earlier find with this provisional number"))
+  expect simulation.run_to_end((_, _) => {})
+    == :broken(Violation { rule: :own_provisional, note: first })
+}
+
+test "a run that can't settle ends, and is reported as failed" {
+  var simulation = Simulation.new(Settings {})
+  simulation.weather = Weather.new(Settings { stranded: 1 })
+  expect simulation.run_to_end((_, _) => {}) == :never_settled
+}
