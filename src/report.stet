@@ -5,6 +5,7 @@ import ./history { Tally }
 import ./links
 import ./notes { Link }
 import ./simulation { Outcome, Verdict }
+import ./site { Site }
 
 pub fn permanent(number: Number) -> Text { "#{number}" }
 
@@ -52,6 +53,20 @@ fn catalog_text(catalog: Catalog) -> Text {
   section("Finds", find_rows) + section("Links", link_rows)
 }
 
+fn tablets_text(site: Site) -> Text {
+  rows: List<List<Text>> = site.stations.map((id, station) => {
+    tablet = station.running else return ["T{id}", "down"]
+    waiting = tablet.notebook.saved - tablet.confirmed
+    [
+      "T{id}",
+      "has {tablet.catalog.entries.size.with_commas()} of {site.ledger.size.with_noun("entry", "entries")}",
+      "{waiting.with_noun("note", "notes")} still to upload",
+    ]
+  })
+
+  section("Tablets", rows)
+}
+
 fn tally_text(tally: Tally) -> Text {
   "Finds: {tally.finds} recorded, {tally.numbered} numbered\n"
     + "Links: {tally.links} noted, {tally.resolved_links} resolved, "
@@ -65,6 +80,7 @@ fn tally_text(tally: Tally) -> Text {
 pub fn outcome_text(outcome: Outcome) -> Text {
   catalog = Catalog.restore(outcome.site.ledger) catch _ { panic("a site's ledger is sound") }
   catalog_text(catalog)
+    + tablets_text(outcome.site)
     + tally_text(outcome.tally)
     + "Result: {verdict_text(outcome.verdict, outcome.ended)}\n"
 }
