@@ -80,6 +80,7 @@ pub spec fn is_genuine(note: Note, stations: Map<TabletId, Station>) -> Bool {
 // Tablets are numbered from 1. Every node starts switched on, with an empty disk.
 pub fn Site.new(tablets: Size) -> Site {
   var site = Site { ledger: [], registrar: none, stations: Map() }
+  site.stations.reserve(tablets)  // A count that could never fit then fails before it fills memory.
   site.restart_registrar()
   for id in 1..=tablets {
     site.stations[id] = Station { disk: Files {}, running: none }
