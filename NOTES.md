@@ -11,3 +11,13 @@
 4. The provisional number that I write on a bag means that find alone, even after my tablet restarts.
 5. A link shows as pending until the very finds that it names have turned up, whatever other finds are called. Then it shows their numbers.
 6. Once the network settles, all that I saved is in the catalog, and every tablet has the same numbers.
+
+## Other rules that a user would notice
+- Links take lines in the notebook too, so a tablet's provisional find numbers have gaps. Permanent numbers have none, and follow the order of arrival.
+- A note that a crash lost before it was saved never had a number. The recorder enters it again.
+- A tablet that crashes just after learning a number may show that find as provisional, and its links as pending, until its next sync.
+- A tablet refuses a link from a find to itself, or to a line of its own that isn't a saved find. It can't check another tablet's number, so a mistyped one waits for whichever find has that number, perhaps for good.
+- A link is pending until both its finds have permanent numbers, even if both are on the tablet that noted it.
+- The same link noted twice is listed twice. Notes can't be edited or removed.
+- The registrar refuses a request from a tablet that has more of the catalog than the registrar has saved.
+- A stranded tablet's notes are counted in the report but aren't listed, and the run settles without it.
