@@ -22,13 +22,28 @@ pub spec fn is_written(note: Note, tablet: TabletId, lines: [Content]) -> Bool {
     and lines[note.id.line - 1] == note.content
 }
 
+// The id names one of this tablet's lines, and no find is saved on that line.
+pub spec fn is_dangling(id: NoteId, tablet: TabletId, saved: [Content]) -> Bool {
+  id.tablet == tablet and not (id.line <= saved.size and saved[id.line - 1] is :find(_))
+}
+
+// A tablet takes any find, and any link between two different ids of which neither dangles.
+pub spec fn is_acceptable(content: Content, tablet: TabletId, saved: [Content]) -> Bool {
+  if content is :link(link) {
+    link.from != link.to
+      and not is_dangling(link.from, tablet, saved)
+      and not is_dangling(link.to, tablet, saved)
+  }
+}
+
 pub fn Notebook.open(tablet: TabletId, disk: [Content]) -> Notebook {
   Notebook { tablet, lines: disk, saved: disk.size }
 }
 
 pub fn Notebook.write(edit self, take content: Content) {
   claim @lines == if succeeds { old @lines + [old content] } else { old @lines }
-  claim if (old content) is :find(_) { succeeds }
+  claim succeeds == is_acceptable(old content, @tablet, @lines[..@saved])
+  claim @saved == old @saved
 
   if content is :link(link) and @refusal(link) is some(reason) { fail reason }
   @lines.push(content)
@@ -37,6 +52,12 @@ pub fn Notebook.write(edit self, take content: Content) {
 // Another tablet's finds can't be checked offline. One of this tablet's has to exist already, or a
 // slip of the finger would link to whatever is next written on that line.
 fn Notebook.refusal(self, link: Link) -> Refusal? {
+  // The reason that the recorder is given is true.
+  claim (result is :links_to_itself) == (link.from == link.to)
+  claim if result is some(:no_such_find(end)) {
+    (end == link.from or end == link.to) and is_dangling(end, @tablet, @lines[..@saved])
+  }
+
   if link.from == link.to { return :links_to_itself }
   for end in [link.from, link.to] {
     if end.tablet == @tablet and @lines[..@saved].get(end.line - 1) is not some(:find(_)) {

@@ -28,9 +28,18 @@ test "a link may name any other tablet's find, but only saved finds of its own" 
 
   expect notebook.write(:link(joins(id(2, 1), id(2, 1)))) fails :links_to_itself
   for line in [2, 3, 4] {
-    expect notebook.write(:link(joins(id(1, 1), id(1, line)))) fails :no_such_find(_)
-    expect notebook.write(:link(joins(id(1, line), id(2, 1)))) fails :no_such_find(_)
+    wrong = id(1, line)
+    for link in [joins(id(1, 1), wrong), joins(wrong, id(2, 1))] {
+      expect notebook.write(:link(link)) fails :no_such_find(named) and named == wrong
+    }
   }
 
   expect notebook.lines.size == 3
+}
+
+test "a link may join two of the tablet's own finds, or two finds from elsewhere" {
+  var notebook = Notebook.open(1, [:find("shard"), :find("shard")])
+  link = each(joins(id(1, 2), id(1, 1)), joins(id(2, 1), id(3, 1)), joins(id(2, 5), id(1, 2)))
+  notebook.write(:link(link))
+  expect notebook.unsaved() == [:link(link)]
 }
