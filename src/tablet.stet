@@ -13,7 +13,7 @@ pub type Tablet {
   pub readonly notebook: Notebook,
   pub readonly catalog: Catalog,
   pub readonly saved_entries: Size,  // how many of the catalog's entries are on disk
-  pub readonly confirmed: Size = 0,  // how many of the notebook's lines it has seen in the catalog
+  pub readonly confirmed: Size,      // how many of the notebook's lines it has seen in the catalog
   schedule: Schedule,
 }
   claim @saved_entries <= @catalog.entries.size and @confirmed <= @notebook.saved
@@ -21,19 +21,28 @@ pub type Tablet {
   // A tablet only stops uploading a note once it's in the catalog.
   claim every line in 1..=@confirmed { @catalog.has(NoteId { tablet: @notebook.tablet, line }) }
 
+  // And it does stop then, so each batch starts with a note that it hasn't seen there.
+  claim if @confirmed < @notebook.saved {
+    not @catalog.has(NoteId { tablet: @notebook.tablet, line: @confirmed + 1 })
+  }
+
 // Starts from what's on the disk, which is nothing the first time.
 pub fn Tablet.start(id: TabletId, disk: Files, now: Duration) -> Tablet {
   claim succeeds == is_sound(disk.entries)
-
-  var tablet = Tablet {
-    notebook: Notebook.open(id, disk.lines),
-    catalog: Catalog.restore(disk.entries),
-    saved_entries: disk.entries.size,
-    schedule: Schedule.new(now),
+  claim if succeeds {
+    result.notebook.lines == disk.lines and result.catalog.entries == disk.entries
   }
 
-  tablet.confirm()
-  tablet
+  notebook = Notebook.open(id, disk.lines)
+  catalog = Catalog.restore(disk.entries)
+  confirmed = count_confirmed(notebook, catalog, 0)
+  Tablet {
+    notebook,
+    catalog,
+    saved_entries: disk.entries.size,
+    confirmed,
+    schedule: Schedule.new(now),
+  }
 }
 
 pub fn Tablet.write(edit self, content: Content) { @notebook.write(content) }
@@ -51,6 +60,7 @@ pub fn Tablet.unsaved(self) -> Files {
 pub fn Tablet.mark_saved(edit self, now: Duration) -> List<Note> {
   before = @notebook.saved
   @notebook.mark_saved()
+  @confirmed = count_confirmed(@notebook, @catalog, @confirmed)
   @saved_entries = @catalog.entries.size
   if @notebook.saved > before { @schedule.hurry(now) }
   @notebook.saved_notes(before, @notebook.saved)
@@ -70,6 +80,14 @@ pub fn Tablet.next_request(edit self, now: Duration) -> Request? {
     }
   }
 
+  // It uploads as many of its waiting notes as fit, oldest first, and asks for what it lacks.
+  claim if result is some(request) {
+    request.tablet == @notebook.tablet
+      and request.have == @catalog.entries.size
+      and request.notes.size == min(max_upload_notes, @notebook.saved - @confirmed)
+      and every i, note in request.notes { note.id.line == @confirmed + i + 1 }
+  }
+
   if now < @due() { return none }
   @schedule.back_off(now)
   Request {
@@ -77,6 +95,12 @@ pub fn Tablet.next_request(edit self, now: Duration) -> Request? {
     have: @catalog.entries.size,
     notes: @notebook.saved_notes(@confirmed, max_upload_notes),
   }
+}
+
+// The part of an answer that follows on directly from the first `have` entries of the catalog.
+pub spec fn news(answer: Answer, have: Int) -> [Entry] {
+  skipped = have - answer.start
+  if 0 <= skipped <= answer.entries.size { answer.entries[skipped..] } else { [] }
 }
 
 pub fn Tablet.receive(edit self, answer: Answer, now: Duration) {
@@ -89,12 +113,20 @@ pub fn Tablet.receive(edit self, answer: Answer, now: Duration) {
       and @catalog.entries[i] == answer.entries[i - answer.start]
   }
 
+  // It learns all that's new in the answer, unless that would leave a gap or an unsound catalog.
+  claim succeeds == is_sound(old @catalog.entries + news(answer, old @catalog.entries.size))
+  claim if succeeds {
+    @catalog.entries == old @catalog.entries + news(answer, old @catalog.entries.size)
+  }
+
   // An answer to a request from before a crash may start after entries that the crash lost.
   have = @catalog.entries.size
   if answer.start > have { return }
 
-  for i in (have - answer.start)..answer.entries.size { @catalog.copy_entry(answer.entries[i]) }
-  @confirm()
+  for i in (have - answer.start)..answer.entries.size {
+    @catalog.copy_entry(answer.entries[i])
+    @confirmed = count_confirmed(@notebook, @catalog, @confirmed)
+  }
 
   // Only news prompts another request, or each repeated answer would start an exchange of its own.
   if not answer.has_more and not @has_uploads() {
@@ -104,8 +136,13 @@ pub fn Tablet.receive(edit self, answer: Answer, now: Duration) {
   }
 }
 
-fn Tablet.confirm(edit self) {
-  while @has_uploads() and @catalog.has(NoteId { tablet: @notebook.tablet, line: @confirmed + 1 }) {
-    @confirmed += 1
+// Counts the notebook's lines up to the first that isn't in the catalog. The first `known` are.
+fn count_confirmed(notebook: Notebook, catalog: Catalog, known: Size) -> Size {
+  var count = known
+  while count < notebook.saved
+      and catalog.has(NoteId { tablet: notebook.tablet, line: count + 1 }) {
+    count += 1
   }
+
+  count
 }
