@@ -38,6 +38,13 @@ pub fn Registrar.receive(edit self, request: Request) {
     request.notes.has(@catalog.entries[i].note)
   }
 
+  // The tablet joins the queue for an answer. A refused request changes nothing.
+  claim if succeeds {
+    @waiting == old @waiting + [Waiter { tablet: request.tablet, have: request.have }]
+  } else {
+    identical(self, old self)
+  }
+
   if request.have > @saved { fail TabletIsAhead { tablet: request.tablet } }
   for note in request.notes { @catalog.enter(note) }
   @waiting.push(Waiter { tablet: request.tablet, have: request.have })
@@ -48,11 +55,28 @@ pub fn Registrar.unsaved(self) -> [Entry] { @catalog.entries[@saved..] }
 // Says that everything in `unsaved` is now on disk.
 pub fn Registrar.mark_saved(edit self) { @saved = @catalog.entries.size }
 
+// The answer goes to that tablet, has as much as fits of what it lacks, and says if there's more.
+spec fn is_next_page(page: Answer, waiter: Waiter, saved: Int) -> Bool {
+  page.tablet == waiter.tablet
+    and page.start == waiter.have
+    and page.entries.size == min(max_answer_entries, saved - waiter.have)
+    and page.has_more == (page.start + page.entries.size < saved)
+}
+
 // Requests wait while anything is unsaved, so one write serves all that arrived during it.
 pub fn Registrar.take_answers(edit self) -> List<Answer> {
   // An answer holds only entries that are on disk.
   claim every answer in result { is_excerpt(answer, @catalog.entries[..@saved]) }
   claim identical(@catalog, old @catalog) and @saved == old @saved
+
+  // Once all is saved, each waiting request gets one answer. Until then, none is dropped.
+  claim if @saved == @catalog.entries.size {
+    @waiting.is_empty()
+      and result.size == old @waiting.size
+      and every i, waiter in old @waiting { is_next_page(result[i], waiter, @saved) }
+  } else {
+    result.is_empty() and @waiting == old @waiting
+  }
 
   if @saved < @catalog.entries.size { return [] }
   answers = @waiting.map(waiter => answer(waiter, @catalog.entries[..@saved]))
