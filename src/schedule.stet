@@ -6,6 +6,7 @@ pub const poll_interval = 5s
 
 // Times are readings of the tablet's own clock.
 pub type Schedule { pub readonly due: Duration, retry: Duration = first_retry }
+  claim 1s <= @retry <= 30s
 
 pub fn Schedule.new(now: Duration) -> Schedule { Schedule { due: now } }
 

@@ -33,6 +33,8 @@ pub fn Tablet.start(id: TabletId, disk: Files, now: Duration) -> Tablet {
     result.notebook.lines == disk.lines and result.catalog.entries == disk.entries
   }
 
+  claim if succeeds { result.due() == now }
+
   notebook = Notebook.open(id, disk.lines)
   catalog = Catalog.restore(disk.entries)
   confirmed = count_confirmed(notebook, catalog, 0)
@@ -58,6 +60,9 @@ pub fn Tablet.unsaved(self) -> Files {
 // Says that everything in `unsaved` is now on disk. Returns the new notes, whose provisional
 // numbers the recorder may now write on the bags.
 pub fn Tablet.mark_saved(edit self, now: Duration) -> List<Note> {
+  // A new note is due to be uploaded at once.
+  claim @due() == if old @notebook.saved < @notebook.lines.size { now } else { (old self).due() }
+
   before = @notebook.saved
   @notebook.mark_saved()
   @confirmed = count_confirmed(@notebook, @catalog, @confirmed)
@@ -87,6 +92,9 @@ pub fn Tablet.next_request(edit self, now: Duration) -> Request? {
       and request.notes.size == min(max_upload_notes, @notebook.saved - @confirmed)
       and every i, note in request.notes { note.id.line == @confirmed + i + 1 }
   }
+
+  // It never gives up, and never floods the registrar: the next try is 1 to 30 seconds away.
+  claim if result is none { @due() == (old self).due() } else { now + 1s <= @due() <= now + 30s }
 
   if now < @due() { return none }
   @schedule.back_off(now)
@@ -118,6 +126,9 @@ pub fn Tablet.receive(edit self, answer: Answer, now: Duration) {
   claim if succeeds {
     @catalog.entries == old @catalog.entries + news(answer, old @catalog.entries.size)
   }
+
+  // An answer only puts off the next call if nothing is left to upload, and then for 5 seconds.
+  claim @due() == (old self).due() or @due() == now or (@due() == now + 5s and not @has_uploads())
 
   // An answer to a request from before a crash may start after entries that the crash lost.
   have = @catalog.entries.size
