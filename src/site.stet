@@ -2,7 +2,7 @@
 // happen. Nothing here says when or in what order, which is up to a simulation or a test.
 import ./catalog { Entry, is_sound }
 import ./messages { Answer, Request, is_excerpt }
-import ./notebook { is_written }
+import ./notebook { is_acceptable, is_written }
 import ./notes { Content, Note, NoteId, TabletId }
 import ./registrar { Registrar }
 import ./tablet { Files, Tablet }
@@ -11,6 +11,8 @@ pub type Message = request(Request) | answer(Answer)
 pub type PacketId = distinct Int
 
 pub type Network { pub readonly in_flight: Map<PacketId, Message> = Map(), sent: Int = 0 }
+  // So a new packet never takes the place of one that's in flight.
+  claim every packet, _ in @in_flight { Int(packet) <= @sent }
 
 fn Network.send(edit self, take message: Message) -> PacketId {
   @sent += 1
@@ -67,7 +69,9 @@ pub type Site {
   claim every method { (old @ledger).is_prefix_of(@ledger) }
   claim every method {
     every id, before in old @stations {
-      @stations.get(id) is some(after) and before.disk.lines.is_prefix_of(after.disk.lines)
+      @stations.get(id) is some(after)
+        and before.disk.lines.is_prefix_of(after.disk.lines)
+        and before.disk.entries.is_prefix_of(after.disk.entries)
     }
   }
 
@@ -96,6 +100,13 @@ pub fn Site.tablet(self, id: TabletId) -> read Tablet? {
 
 // A recorder enters a note.
 pub fn Site.write(edit self, id: TabletId, content: Content) {
+  // The tablet takes it just if it's acceptable, given what's on its disk.
+  claim succeeds == is_acceptable(content, id, @stations[id].disk.lines)
+  claim if succeeds and (old @stations)[id].running is some(before) {
+    @stations[id].running is some(after)
+      and after.notebook.lines == before.notebook.lines + [content]
+  }
+
   edit tablet = @stations[id].running else panic("a tablet that's down can't be written on")
   tablet.write(content)
 }
@@ -144,6 +155,8 @@ pub fn Site.deliver(edit self, packet: PacketId, now: Duration) {
 
 // The registrar's disk finishes a write.
 pub fn Site.save_registrar(edit self) {
+  claim if old @registrar is some(registrar) { @ledger == registrar.catalog.entries }
+
   edit registrar = @registrar else return
   @ledger.extend(registrar.unsaved())
   registrar.mark_saved()
@@ -156,6 +169,13 @@ pub fn Site.save_tablet(edit self, id: TabletId, now: Duration) -> List<Note> {
     note.id.tablet == id
       and is_genuine(note, @stations)
       and note.id.line > (old @stations)[id].disk.lines.size
+  }
+
+  // All that the tablet held is now on the disk, and its recorder sees each new note, in order.
+  claim if (old @stations)[id].running is some(tablet) {
+    @stations[id].disk == Files { lines: tablet.notebook.lines, entries: tablet.catalog.entries }
+      and result.size == tablet.notebook.lines.size - tablet.notebook.saved
+      and every i, note in result { note.id.line == tablet.notebook.saved + i + 1 }
   }
 
   edit station = @stations[id]
@@ -182,6 +202,8 @@ pub fn Site.crash_tablet(edit self, id: TabletId, lines: Size, entries: Size) {
 }
 
 pub fn Site.restart_registrar(edit self) {
+  claim @registrar is not none
+
   if @registrar is not none { return }
   @registrar = Registrar.start(@ledger) catch _ {
     prove false  // Whatever a crash leaves on the disk can be read back.
@@ -190,6 +212,8 @@ pub fn Site.restart_registrar(edit self) {
 }
 
 pub fn Site.restart_tablet(edit self, id: TabletId, now: Duration) {
+  claim @stations[id].running is not none
+
   edit station = @stations[id]
   if station.running is not none { return }
   station.running = Tablet.start(id, station.disk, now) catch _ {
@@ -198,18 +222,33 @@ pub fn Site.restart_tablet(edit self, id: TabletId, now: Duration) {
   }
 }
 
+// The tablet is running, and all that it holds is on its disk.
+pub spec fn is_idle(station: Station) -> Bool {
+  station.running is some(tablet)
+    and tablet.notebook.lines == station.disk.lines
+    and tablet.catalog.entries == station.disk.entries
+}
+
+pub spec fn is_entered(tablet: TabletId, line: Int, entries: [Entry]) -> Bool {
+  any entry in entries {
+    entry.note.id.tablet == tablet and entry.note.id.line == line
+  }
+}
+
+// This tablet's disk has the whole catalog, and the catalog has every note that's on that disk.
+pub spec fn is_level(id: TabletId, disk: Files, ledger: [Entry]) -> Bool {
+  disk.entries == ledger and every line in 1..=disk.lines.size { is_entered(id, line, ledger) }
+}
+
 // The tablet has nothing left to save, upload or fetch.
 pub fn Site.is_in_sync(self, id: TabletId) -> Bool {
-  // Then it holds the whole catalog, and every note that it saved is in there.
-  claim if result {
-    @stations[id].running is some(tablet)
-      and tablet.catalog.entries == @ledger
-      and every line in 1..=@stations[id].disk.lines.size {
-        any entry in @ledger { entry.note.id == NoteId { tablet: id, line } }
-      }
-  }
+  claim result == (is_idle(@stations[id]) and is_level(id, @stations[id].disk, @ledger))
 
   tablet = @tablet(id) else return false
+  prove if tablet.has_uploads() {
+    not is_entered(id, tablet.confirmed + 1, tablet.catalog.entries)
+  }
+
   not tablet.has_unsaved()
     and not tablet.has_uploads()
     and tablet.catalog.entries.size == @ledger.size
