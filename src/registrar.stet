@@ -7,12 +7,13 @@ import ./notes { TabletId }
 // A tablet has more of the catalog than the registrar has saved, which a crash can't cause.
 pub data TabletIsAhead { tablet: TabletId }
 
-data Waiter { tablet: TabletId, have: Size }
+// A request that hasn't been answered yet.
+pub data Waiter { tablet: TabletId, have: Size }
 
 pub type Registrar {
   pub readonly catalog: Catalog,
   pub readonly saved: Size,  // how many of the catalog's entries are on disk
-  waiting: List<Waiter> = [],
+  pub readonly waiting: List<Waiter> = [],
 }
   claim @saved <= @catalog.entries.size
   claim every waiter in @waiting { waiter.have <= @saved }
@@ -56,7 +57,7 @@ pub fn Registrar.unsaved(self) -> [Entry] { @catalog.entries[@saved..] }
 pub fn Registrar.mark_saved(edit self) { @saved = @catalog.entries.size }
 
 // The answer goes to that tablet, has as much as fits of what it lacks, and says if there's more.
-spec fn is_next_page(page: Answer, waiter: Waiter, saved: Int) -> Bool {
+pub spec fn is_next_page(page: Answer, waiter: Waiter, saved: Int) -> Bool {
   page.tablet == waiter.tablet
     and page.start == waiter.have
     and page.entries.size == min(max_answer_entries, saved - waiter.have)

@@ -4,8 +4,8 @@ import ./catalog { Entry, is_sound }
 import ./messages { Answer, Request, is_excerpt }
 import ./notebook { is_acceptable, is_written }
 import ./notes { Content, Note, NoteId, TabletId }
-import ./registrar { Registrar }
-import ./tablet { Files, Tablet }
+import ./registrar { Registrar, Waiter, is_next_page }
+import ./tablet { Files, Tablet, is_next_request, news }
 
 pub type Message = request(Request) | answer(Answer)
 pub type PacketId = distinct Int
@@ -13,6 +13,11 @@ pub type PacketId = distinct Int
 pub type Network { pub readonly in_flight: Map<PacketId, Message> = Map(), sent: Int = 0 }
   // So a new packet never takes the place of one that's in flight.
   claim every packet, _ in @in_flight { Int(packet) <= @sent }
+
+// Every packet that was in flight still is.
+pub spec fn keeps_packets(before: Network, after: Network) -> Bool {
+  every packet, message in before.in_flight { after.in_flight.get(packet) == message }
+}
 
 fn Network.send(edit self, take message: Message) -> PacketId {
   @sent += 1
@@ -81,6 +86,25 @@ pub spec fn is_genuine(note: Note, stations: Map<TabletId, Station>) -> Bool {
     and is_written(note, note.id.tablet, station.disk.lines)
 }
 
+pub spec fn changes_only(
+  id: TabletId,
+  before: Map<TabletId, Station>,
+  after: Map<TabletId, Station>,
+) -> Bool {
+  every other: TabletId {
+    other == id or identical(after.get(other), before.get(other))
+  }
+}
+
+// The tablet is as it was, apart from its timer, and from having these new entries in its memory.
+pub spec fn has_learned(before: Station, after: Station, entries: [Entry]) -> Bool {
+  before.running is some(was)
+    and after.running is some(tablet)
+    and after.disk == before.disk
+    and tablet.notebook.lines == was.notebook.lines
+    and tablet.catalog.entries == was.catalog.entries + entries
+}
+
 // Tablets are numbered from 1. Every node starts switched on, with an empty disk.
 pub fn Site.new(tablets: Size) -> Site {
   var site = Site { ledger: [], registrar: none, stations: Map() }
@@ -113,6 +137,17 @@ pub fn Site.write(edit self, id: TabletId, content: Content) {
 
 // A tablet calls the registrar, if it's time to.
 pub fn Site.call(edit self, id: TabletId, now: Duration) -> PacketId? {
+  claim (result is not none)
+    == ((old @stations)[id].running is some(tablet) and now >= tablet.due())
+  claim if result is some(packet) and (old @stations)[id].running is some(tablet) {
+    @network.in_flight.get(packet) is some(:request(request)) and is_next_request(request, tablet)
+  }
+
+  claim keeps_packets(old @network, @network) and changes_only(id, old @stations, @stations)
+  claim if (old @stations)[id].running is not none {
+    has_learned((old @stations)[id], @stations[id], [])
+  }
+
   edit tablet = @stations[id].running else return none
   request = try tablet.next_request(now)
   @network.send(:request(request))
@@ -120,6 +155,22 @@ pub fn Site.call(edit self, id: TabletId, now: Duration) -> PacketId? {
 
 // The registrar sends the answers that are ready.
 pub fn Site.answer(edit self) -> List<PacketId> {
+  // Once its catalog is on disk, an answer to each waiting request is in flight.
+  claim if old @registrar is some(before) {
+    @registrar is some(after)
+      and after.catalog.entries == before.catalog.entries
+      and if before.catalog.entries.size == @ledger.size {
+        result.size == before.waiting.size and every i, waiter in before.waiting {
+          @network.in_flight.get(result[i]) is some(:answer(page))
+            and is_next_page(page, waiter, @ledger.size)
+        }
+      } else {
+        after.waiting == before.waiting
+      }
+  }
+
+  claim keeps_packets(old @network, @network)
+
   edit registrar = @registrar else return []
   answers = registrar.take_answers()
   var sent = List<PacketId>()
@@ -136,6 +187,32 @@ pub fn Site.repeat(edit self, packet: PacketId) -> PacketId {
 
 // A message that reaches a node while it's down is lost.
 pub fn Site.deliver(edit self, packet: PacketId, now: Duration) {
+  // The registrar enters a request's notes, and queues it for an answer.
+  claim if (old @network).in_flight[packet] is :request(request) {
+    identical(@stations, old @stations)
+      and if old @registrar is some(before) {
+        @registrar is some(after)
+          and after.waiting
+            == before.waiting + [Waiter { tablet: request.tablet, have: request.have }]
+          and before.catalog.entries.is_prefix_of(after.catalog.entries)
+          and every note in request.notes { after.catalog.has(note.id) }
+      }
+  }
+
+  // A tablet learns all that's new in an answer.
+  claim if (old @network).in_flight[packet] is :answer(answer) {
+    before = (old @stations)[answer.tablet]
+    identical(@registrar, old @registrar)
+      and changes_only(answer.tablet, old @stations, @stations)
+      and if before.running is some(tablet) {
+        has_learned(before, @stations[answer.tablet], news(answer, tablet.catalog.entries.size))
+      }
+  }
+
+  claim every other: PacketId {
+    other == packet or @network.in_flight.get(other) == (old @network).in_flight.get(other)
+  }
+
   message = @network.in_flight.swap_remove(packet) else panic("the packet isn't in flight")
   match message {
     :request(request) => if edit @registrar is some(registrar) {
@@ -155,7 +232,12 @@ pub fn Site.deliver(edit self, packet: PacketId, now: Duration) {
 
 // The registrar's disk finishes a write.
 pub fn Site.save_registrar(edit self) {
-  claim if old @registrar is some(registrar) { @ledger == registrar.catalog.entries }
+  claim if old @registrar is some(registrar) {
+    @ledger == registrar.catalog.entries
+      and @registrar is some(after)
+      and after.catalog.entries == @ledger
+      and after.waiting == registrar.waiting
+  }
 
   edit registrar = @registrar else return
   @ledger.extend(registrar.unsaved())
@@ -177,6 +259,9 @@ pub fn Site.save_tablet(edit self, id: TabletId, now: Duration) -> List<Note> {
       and result.size == tablet.notebook.lines.size - tablet.notebook.saved
       and every i, note in result { note.id.line == tablet.notebook.saved + i + 1 }
   }
+
+  claim if (old @stations)[id].running is not none { is_idle(@stations[id]) }
+  claim changes_only(id, old @stations, @stations)
 
   edit station = @stations[id]
   edit tablet = station.running else return []

@@ -75,6 +75,16 @@ pub fn Tablet.has_uploads(self) -> Bool { @confirmed < @notebook.saved }
 
 pub fn Tablet.due(self) -> Duration { @schedule.due }
 
+// The request has as many of the waiting notes as fit, oldest first, and asks for what's lacking.
+pub spec fn is_next_request(request: Request, tablet: Tablet) -> Bool {
+  request.tablet == tablet.notebook.tablet
+    and request.have == tablet.catalog.entries.size
+    and request.notes.size == min(max_upload_notes, tablet.notebook.saved - tablet.confirmed)
+    and every i, note in request.notes {
+      note.id.tablet == request.tablet and note.id.line == tablet.confirmed + i + 1
+    }
+}
+
 pub fn Tablet.next_request(edit self, now: Duration) -> Request? {
   claim (result is not none) == (now >= (old self).due())
 
@@ -85,13 +95,8 @@ pub fn Tablet.next_request(edit self, now: Duration) -> Request? {
     }
   }
 
-  // It uploads as many of its waiting notes as fit, oldest first, and asks for what it lacks.
-  claim if result is some(request) {
-    request.tablet == @notebook.tablet
-      and request.have == @catalog.entries.size
-      and request.notes.size == min(max_upload_notes, @notebook.saved - @confirmed)
-      and every i, note in request.notes { note.id.line == @confirmed + i + 1 }
-  }
+  // It leaves out nothing that it should upload or ask for.
+  claim if result is some(request) { is_next_request(request, self) }
 
   // It never gives up, and never floods the registrar: the next try is 1 to 30 seconds away.
   claim if result is none { @due() == (old self).due() } else { now + 1s <= @due() <= now + 30s }
