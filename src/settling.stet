@@ -3,7 +3,9 @@
 import ./catalog { Entry }
 import ./messages { Request }
 import ./notes { TabletId }
-import ./site { Network, PacketId, Site, changes_only, has_learned, is_entered, is_idle, is_level }
+import ./site {
+  Network, PacketId, Site, Station, changes_only, has_learned, is_entered, is_idle, is_level,
+}
 
 // The tablet and the registrar are running, and the tablet has nothing left to save.
 pub spec fn is_ready(site: Site, id: TabletId) -> Bool {
@@ -73,4 +75,123 @@ pub fn exchange(edit site: Site, id: TabletId, now: Duration) {
   prove site.network.in_flight.has(answer) and site.stations.has(id)
   site.deliver(answer, now)
   _ = site.save_tablet(id, now)
+}
+
+pub spec fn lines_saved(stations: Map<TabletId, Station>, id: TabletId) -> Int {
+  stations.get(id)?.disk.lines.size else 0
+}
+
+// How many notes are on the tablets' disks.
+pub spec fn note_count(stations: Map<TabletId, Station>) -> Int {
+  stations.keys().sum(id => lines_saved(stations, id))
+}
+
+pub spec fn adds_no_notes(before: Map<TabletId, Station>, after: Map<TabletId, Station>) -> Bool {
+  every id: TabletId { lines_saved(after, id) == lines_saved(before, id) }
+}
+
+// The tablet and the line of every note on these tablets' disks.
+spec fn saved_places(stations: Map<TabletId, Station>, ids: [TabletId]) -> [(Int, Int)] {
+  claim result.size == ids.sum(id => lines_saved(stations, id))
+  claim every id in ids {
+    every line in 1..=lines_saved(stations, id) { result.has((id, line)) }
+  }
+
+  last = ids.last() else return []
+  saved_places(stations, ids[..ids.size - 1]) + first_places(last, lines_saved(stations, last))
+}
+
+spec fn first_places(id: Int, lines: Int) -> [(Int, Int)] {
+  claim result.size == max(lines, 0)
+  claim every line in 1..=lines { result.has((id, line)) }
+
+  if lines <= 0 { [] } else { first_places(id, lines - 1) + [(id, lines)] }
+}
+
+// The ledger can't outgrow the notebooks, so once the recorders stop there's only so much to learn.
+pub proof fn ledger_is_bounded(earlier: Map<TabletId, Station>, site: Site) {
+  require adds_no_notes(earlier, site.stations)
+
+  claim site.ledger.size <= note_count(earlier)
+
+  places = saved_places(earlier, earlier.keys())
+  prove every entry in site.ledger {
+    earlier.has(entry.note.id.tablet)
+      and entry.note.id.line <= lines_saved(earlier, entry.note.id.tablet)
+  }
+
+  pigeonhole(site.ledger, entry => (entry.note.id.tablet, entry.note.id.line), places)
+}
+
+// Has one tablet make exchanges until it's in sync.
+fn catch_up(edit site: Site, id: TabletId, now: Duration) {
+  proved require is_ready(site, id)
+
+  claim terminates
+  claim never panics except [Network.send]
+  claim is_level(id, site.stations[id].disk, site.ledger)
+  claim is_ready(site, id) and changes_only(id, (old site).stations, site.stations)
+  claim adds_no_notes((old site).stations, site.stations)
+  claim (old site).ledger.is_prefix_of(site.ledger)
+
+  spec start = site.stations
+  while not site.is_in_sync(id) {
+    invariant is_ready(site, id)
+      and site.stations.has(id)
+      and changes_only(id, start, site.stations)
+    invariant adds_no_notes(start, site.stations)
+    invariant (old site).ledger.is_prefix_of(site.ledger)
+    decreases note_count(start) - site.stations[id].disk.entries.size
+
+    exchange(edit site, id, now)
+    proof ledger_is_bounded(start, site)
+    prove site.stations[id].disk.entries.size <= site.ledger.size
+  }
+}
+
+// The faults are over: the nodes restart and save, and the tablets in range take turns to catch up.
+pub fn settle(edit site: Site, in_range: [TabletId], now: Duration) {
+  proved require every id in in_range { site.stations.has(id) }
+
+  // Whatever state the faults left, this ends, and each of those tablets is then in sync.
+  claim terminates
+  claim never panics except [Network.send]
+  claim every id in in_range {
+    is_ready(site, id) and is_level(id, site.stations[id].disk, site.ledger)
+  }
+
+  site.restart_registrar()
+  for at, id in in_range {
+    invariant site.registrar is not none
+    invariant every each in in_range { site.stations.has(each) }
+    invariant every done in in_range[..at] { is_ready(site, done) }
+
+    prove site.stations.has(id)
+    site.restart_tablet(id, now)
+    prove site.stations.has(id)
+    _ = site.save_tablet(id, now)
+  }
+
+  // One tablet's uploads put the others behind, so go round until the ledger stops growing.
+  spec start = site.stations
+  loop {
+    invariant every id in in_range { is_ready(site, id) }
+    invariant adds_no_notes(start, site.stations)
+    decreases note_count(start) - site.ledger.size
+
+    proof ledger_is_bounded(start, site)
+    before = site.ledger.size
+    for at, id in in_range {
+      invariant every each in in_range { is_ready(site, each) }
+      invariant adds_no_notes(start, site.stations) and before <= site.ledger.size
+      invariant if site.ledger.size == before {
+        every done in in_range[..at] { is_level(done, site.stations[done].disk, site.ledger) }
+      }
+
+      catch_up(edit site, id, now)
+    }
+
+    proof ledger_is_bounded(start, site)
+    if site.ledger.size == before { return }
+  }
 }

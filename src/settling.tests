@@ -22,3 +22,18 @@ test "an exchange uploads a batch of notes, or fetches a page of the catalog" {
 
   expect site.is_in_sync(1) and site.is_in_sync(2)
 }
+
+test "a site settles from the middle of a storm, and without its stranded tablet" {
+  var site = site_with(70)
+  site.write(2, :find("unsaved"))
+  _ = site.repeat(site.call(1, 0s) else panic("it's due"))
+  exchange(edit site, 1, 0s)
+  site.crash_tablet(1, 0, 0)
+  site.crash_registrar(0)
+
+  settle(edit site, [1], 1m)
+  expect site.ledger.size == 70 and site.is_in_sync(1) and not site.is_in_sync(2)
+
+  settle(edit site, [1, 2], 2m)
+  expect site.ledger.size == 71 and site.is_in_sync(1) and site.is_in_sync(2)
+}

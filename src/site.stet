@@ -119,6 +119,8 @@ pub fn Site.new(tablets: Size) -> Site {
 }
 
 pub fn Site.tablet(self, id: TabletId) -> read Tablet? {
+  require @stations.has(id)
+
   if @stations[id].running is some(tablet) { tablet } else { none }
 }
 
@@ -246,6 +248,8 @@ pub fn Site.save_registrar(edit self) {
 
 // A tablet's disk finishes a write. Returns the notes that its recorder now sees as saved.
 pub fn Site.save_tablet(edit self, id: TabletId, now: Duration) -> List<Note> {
+  require @stations.has(id)
+
   // Each is on the disk under its id, and on a line that was never saved before.
   claim every note in result {
     note.id.tablet == id
@@ -297,7 +301,9 @@ pub fn Site.restart_registrar(edit self) {
 }
 
 pub fn Site.restart_tablet(edit self, id: TabletId, now: Duration) {
-  claim @stations[id].running is not none
+  require @stations.has(id)
+
+  claim @stations[id].running is not none and changes_only(id, old @stations, @stations)
 
   edit station = @stations[id]
   if station.running is not none { return }
@@ -327,6 +333,8 @@ pub spec fn is_level(id: TabletId, disk: Files, ledger: [Entry]) -> Bool {
 
 // The tablet has nothing left to save, upload or fetch.
 pub fn Site.is_in_sync(self, id: TabletId) -> Bool {
+  require @stations.has(id)
+
   claim result == (is_idle(@stations[id]) and is_level(id, @stations[id].disk, @ledger))
 
   tablet = @tablet(id) else return false
