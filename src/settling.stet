@@ -13,14 +13,14 @@ pub spec fn is_ready(site: Site, id: TabletId) -> Bool {
 }
 
 // The answer to this request can't be empty: the ledger has news already, or the request brings it.
-spec fn earns_news(request: Request, ledger: [Entry]) -> Bool {
+pub spec fn earns_news(request: Request, ledger: [Entry]) -> Bool {
   request.have < ledger.size
     or (request.notes.first() is some(note)
       and not is_entered(note.id.tablet, note.id.line, ledger))
 }
 
 // Waits until the tablet is due, and has it call.
-fn call_when_due(edit site: Site, id: TabletId) -> PacketId {
+pub fn call_when_due(edit site: Site, id: TabletId) -> PacketId {
   proved require is_ready(site, id)
 
   claim changes_only(id, (old site).stations, site.stations)
