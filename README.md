@@ -14,16 +14,16 @@ Time is simulated, and the same options give the same run. The faults stop when 
 
 Here the third tablet never comes into range, so the links to its finds stay pending:
 
-    $ tmp/main --finds 6 --links 3 --stranded 1 --seed 5
+    $ tmp/main --finds 6 --links 3 --stranded 1 --seed 4
     Finds
-      #1  T2-1  coin 2
-      #2  T2-3  shard 1
-      #3  T1-1  coin 1
-      #4  T2-4  shard 2
+      #1  T1-1  shard 1
+      #2  T2-1  shard 2
+      #3  T1-3  shard 1
+      #4  T2-2  coin 1
 
     Links
-      T2-2:  T2-1 lay inside T3-1  PENDING, waiting for T3-1
-      T1-2:  T1-1 lay inside T2-4  #3 lay inside #4
+      T1-2:  T1-1 lay with T2-1  #1 lay with #2
+      T1-4:  T1-3 lay with T3-3  PENDING, waiting for T3-3
 
     Tablets
       T1  has 6 of 6 entries  0 notes still to upload
@@ -31,11 +31,11 @@ Here the third tablet never comes into range, so the links to its finds stay pen
       T3  has 0 of 6 entries  3 notes still to upload
 
     Finds: 6 recorded, 4 numbered
-    Links: 3 noted, 1 resolved, 2 reached the registrar before their find
-    Messages: 148 sent, 48 lost, 8 repeated
+    Links: 3 noted, 1 resolved, 1 reached the registrar before their find
+    Messages: 124 sent, 42 lost, 8 repeated
     Outages: 3
-    Crashes: 6, of which 3 cut a write short
-    Result: settled by 2:06.000, and every rule held
+    Crashes: 5, of which 2 cut a write short
+    Result: settled by 2:07.000, and every rule held
 
 ## How it works
 

@@ -132,7 +132,7 @@ fn Simulation.handle(edit self, event: Event) {
   match event {
     :dig_up(id) => @note(id, recorders.dig_up(edit @rng))
     :spot_link => match recorders.spot_link(edit @rng, @bags) {
-      some((id, link)) => @note(id, link)
+      some(link) => @note(@any_tablet(), link)
       none => @agenda.add(1s, :spot_link)
     }
     :wake(id) => {

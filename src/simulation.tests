@@ -76,8 +76,8 @@ test "just the links to a stranded tablet's finds stay pending" {
   for entry in catalog.entries {
     :link(link) = entry.note.content else continue
     status = links.status(catalog, link)
-    if link.to.tablet == 3 {
-      expect status == :pending(link.to)
+    if [link.from, link.to].first_where(end => end.tablet == 3) is some(stranded) {
+      expect status == :pending(stranded)
       pending += 1
     } else {
       expect status is :resolved(_, _)
@@ -97,6 +97,34 @@ test "a busy dig whose nodes keep crashing in the middle of writes" {
 test "most ordinary runs have a link that arrives before its find" {
   early = List.filled_by(20, seed => run(Settings { seed }).tally.early_links)
   expect early.count(count => count > 0) > 10
+}
+
+type End = first | second
+
+test "links wait for their first find, their second or both, and then resolve" {
+  // For each link, the ends that it was seen waiting for, in order.
+  var waits = Map<NoteId, List<End>>(), resolved = Set<NoteId>(), numbers = Map<NoteId, Int>()
+  settings = Settings { seed: each(1..=5), tablets: 5, finds: 60, links: 200, outages: 10 }
+  _ = run_watched(settings, (_, happening) => {
+    if happening is :numbered(id, number) { numbers[id] = number }
+    :link_changed(id, link, status) = happening else return
+    expect not resolved.has(id)
+    edit ends = waits.get_or_insert(id, [])
+    match status {
+      :pending(missing) => {
+        expect not numbers.has(missing) and [link.from, link.to].has(missing)
+        ends.push(if missing == link.from { :first } else { :second })
+      }
+      :resolved(from, to) => {
+        expect (from, to) == (numbers[link.from], numbers[link.to])
+        resolved.add(id)
+      }
+    }
+  })
+
+  expect resolved.size == settings.links
+  expected: List<List<End>> = [[], [:first], [:second], [:first, :second]]
+  expect Set.of(waits.values()) == Set.of(expected)
 }
 
 test "a run that breaks a rule is reported as failed" {
