@@ -3,7 +3,7 @@ import cli
 import io
 import ./report
 import ./settings { Settings }
-import ./simulation
+import ./simulation { Simulation }
 import ./trace
 
 type RunCount = Int where it >= 1
@@ -21,8 +21,12 @@ data Options {
 Options is cli.Cli
 
 // Returns whether the run settled with no rule broken.
-fn print_run(options: Options, print: fn([u8]) fails io.Error) -> Bool {
-  outcome = simulation.run_watched(options.settings, (time, happening) => {
+fn print_run(
+  options: Options,
+  set_up: fn(Settings) -> Simulation,
+  print: fn([u8]) fails io.Error,
+) -> Bool {
+  outcome = set_up(options.settings).run((time, happening) => {
     if options.trace { print(trace.line(time, happening)) }
   })
 
@@ -32,11 +36,16 @@ fn print_run(options: Options, print: fn([u8]) fails io.Error) -> Bool {
 }
 
 // Returns whether every run settled with no rule broken.
-fn print_runs(first: Settings, runs: RunCount, print: fn([u8]) fails io.Error) -> Bool {
+fn print_runs(
+  first: Settings,
+  runs: RunCount,
+  set_up: fn(Settings) -> Simulation,
+  print: fn([u8]) fails io.Error,
+) -> Bool {
   var passed = 0
   for i in 0..runs {
     seed = first.seed + i
-    outcome = simulation.run(Settings { ..first, seed })
+    outcome = set_up(Settings { ..first, seed }).run((_, _) => {})
     if outcome.verdict is :settled { passed += 1 }
     print("seed {seed}: {report.verdict_text(outcome.verdict, outcome.ended)}\n")
   }
@@ -45,15 +54,18 @@ fn print_runs(first: Settings, runs: RunCount, print: fn([u8]) fails io.Error) -
   passed == runs
 }
 
-fn main() -> u8 {
+// No real run is known to fail, so the tests of failure pass a `set_up` that spoils some.
+fn command(set_up: fn(Settings) -> Simulation) -> u8 {
   options = cli.read<Options>("findsync") catch e { return cli.report(e) }
   var passed = false
   io.with_stdout(print => {
     passed = match options.runs {
-      some(runs) => print_runs(options.settings, runs, print)
-      none => print_run(options, print)
+      some(runs) => print_runs(options.settings, runs, set_up, print)
+      none => print_run(options, set_up, print)
     }
   })
 
   if passed { 0 } else { 1 }
 }
+
+fn main() -> u8 { command(Simulation.new) }

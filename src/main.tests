@@ -1,5 +1,6 @@
 // These tests run the real main on a simulated machine.
 import server/scenarios { CommandResult, run_command }
+import ./simulation { with_lost_tablet, with_reused_number }
 
 fn with_tool(scene: fn()) { scenarios.run(main, autostart: false, scene) }
 
@@ -59,5 +60,44 @@ test "--runs gives each seed the result that it has alone" with scenarios {
     expect run_command("--seed 7 --runs 2")
       == CommandResult { stdout: expected + "Result: 2 of 2 runs passed\n" }
     expect run_command("--runs 1 --seed 9223372036854775807").exit_code == 0
+  })
+}
+
+// The command, but seed 2 breaks a rule and seed 4 never settles.
+fn spoiled_main() -> u8 {
+  command(settings => match settings.seed {
+    2 => with_reused_number(settings)
+    4 => with_lost_tablet(settings)
+    else => Simulation.new(settings)
+  }) catch e {
+    panic("the output was lost: {e}")
+  }
+}
+
+test "a run that breaks a rule, or never settles, says so and exits with 1" with scenarios {
+  scenarios.run(spoiled_main, autostart: false, () => {
+    (seed, ending) =
+      each((2, ": T1-1 was given to two notes\n"), (4, ": still not settled at 7:31.000\n"))
+    result = run_command("--seed {seed}" + each("", " --trace"))
+    expect result.exit_code == 1 and result.stderr == ""
+    expect result.stdout.contains("\nResult: FAILED") and result.stdout.ends_with(ending)
+  })
+}
+
+test "--runs tries every seed, and exits with 1 if any of them fails" with scenarios {
+  scenarios.run(spoiled_main, autostart: false, () => {
+    // The failure comes last, first, in the middle, alone, twice and not at all.
+    (first, runs, passed) = each((1, 2, 1), (2, 2, 1), (3, 3, 2), (4, 1, 0), (1, 5, 3), (5, 2, 2))
+    result = run_command("--seed {first} --runs {runs}")
+    expect result.exit_code == (if passed == runs { 0 } else { 1 }) and result.stderr == ""
+
+    lines = result.stdout.lines()
+    expect lines.size == runs + 1 and lines[runs].starts_with("Result: {passed} of {runs} run")
+    for i, line in lines[..runs] {
+      seed = first + i
+      expect line.starts_with(
+        if seed is 2 | 4 { "seed {seed}: FAILED" } else { "seed {seed}: settled" }
+      )
+    }
   })
 }

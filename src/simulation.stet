@@ -39,7 +39,7 @@ pub type Verdict = settled | never_settled | broken(Violation)
 
 pub data Outcome { verdict: Verdict, ended: Duration, site: Site, tally: Tally }
 
-type Simulation {
+pub type Simulation {
   settings: Settings,
   rng: Rng,
   site: Site,
@@ -58,15 +58,10 @@ type Simulation {
   verdict: Verdict? = none,
 }
 
-pub fn run(settings: Settings) -> Outcome {
-  run_watched(settings, (_, _) => {})
-}
-
 // Passes `watch` each thing that happens, with its time.
-pub fn run_watched<E>(settings: Settings, watch: fn(Duration, Happening) fails E) -> Outcome {
-  var simulation = Simulation.new(settings)
-  verdict = simulation.run_to_end(watch)
-  Outcome { verdict, ended: simulation.agenda.now, site: simulation.site, tally: simulation.tally }
+pub fn Simulation.run<E>(take self, watch: fn(Duration, Happening) fails E) -> Outcome {
+  verdict = @run_to_end(watch)
+  Outcome { verdict, ended: @agenda.now, site: @site, tally: @tally }
 }
 
 fn Simulation.run_to_end<E>(edit self, watch: fn(Duration, Happening) fails E) -> Verdict {
@@ -79,7 +74,7 @@ fn Simulation.run_to_end<E>(edit self, watch: fn(Duration, Happening) fails E) -
   }
 }
 
-fn Simulation.new(settings: Settings) -> Simulation {
+pub fn Simulation.new(settings: Settings) -> Simulation {
   var simulation = Simulation {
     settings,
     rng: random.new(settings.seed),

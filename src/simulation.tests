@@ -6,6 +6,24 @@ type Tablets = Int where 1 <= it <= 4
 type Finds = Int where 2 <= it <= 40
 type Links = Int where 0 <= it <= 20
 
+fn run(settings: Settings) -> Outcome {
+  Simulation.new(settings).run((_, _) => {})
+}
+
+// The audit remembers a find that was already given the provisional number T1-1.
+pub fn with_reused_number(settings: Settings) -> Simulation {
+  var simulation = Simulation.new(settings)
+  simulation.audit.check_receipt(NoteId { tablet: 1, line: 1 }, :find("an earlier find"))
+  simulation
+}
+
+// The last tablet never comes into range, although the run waits for it.
+pub fn with_lost_tablet(settings: Settings) -> Simulation {
+  var simulation = Simulation.new(settings)
+  simulation.weather = Weather.new(Settings { ..settings, stranded: 1 })
+  simulation
+}
+
 // Checks the end of a run without the audit's help.
 fn expect_complete(settings: Settings) {
   outcome = run(settings)
@@ -105,7 +123,7 @@ test "links wait for their first find, their second or both, and then resolve" {
   // For each link, the ends that it was seen waiting for, in order.
   var waits = Map<NoteId, List<End>>(), resolved = Set<NoteId>(), numbers = Map<NoteId, Int>()
   settings = Settings { seed: each(1..=5), tablets: 5, finds: 60, links: 200, outages: 10 }
-  _ = run_watched(settings, (_, happening) => {
+  _ = Simulation.new(settings).run((_, happening) => {
     if happening is :numbered(id, number) { numbers[id] = number }
     :link_changed(id, link, status) = happening else return
     expect not resolved.has(id)
@@ -128,15 +146,10 @@ test "links wait for their first find, their second or both, and then resolve" {
 }
 
 test "a run that breaks a rule is reported as failed" {
-  var simulation = Simulation.new(Settings { tablets: 1 })
-  first = NoteId { tablet: 1, line: 1 }
-  simulation.audit.check_receipt(first, :find("an earlier find with this provisional number"))
-  expect simulation.run_to_end((_, _) => {})
-    == :broken(Violation { rule: :own_provisional, note: first })
+  expect with_reused_number(Settings { tablets: 1 }).run((_, _) => {}).verdict
+    == :broken(Violation { rule: :own_provisional, note: NoteId { tablet: 1, line: 1 } })
 }
 
 test "a run that can't settle ends, and is reported as failed" {
-  var simulation = Simulation.new(Settings {})
-  simulation.weather = Weather.new(Settings { stranded: 1 })
-  expect simulation.run_to_end((_, _) => {}) == :never_settled
+  expect with_lost_tablet(Settings {}).run((_, _) => {}).verdict == :never_settled
 }
