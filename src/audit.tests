@@ -1,6 +1,6 @@
 // The real nodes never break a rule, so these tests show the audit some that do.
 import ./notes { Note }
-import ./samples { catalog_of, find, id, link }
+import ./samples { catalog_of, find, id, joins, link }
 
 fn Audit.announce(edit self, take note: Note, number: Number?) {
   entries: List<Entry> = [Entry { note, number }]
@@ -26,9 +26,10 @@ test "it catches a reused provisional number" {
 test "it catches an answer that isn't on disk" {
   var audit = audit_so_far()
   entries: List<Entry> = [Entry { note: find(1, 1), number: 1 }]
+  ledger: List<Entry> = each([], [Entry { note: find(2, 1), number: 1 }])
   expect audit.check_answer(
     Answer { tablet: 1, start: 0, entries, has_more: false },
-    [],
+    ledger,
   ) fails Violation { rule: :saved_first, .. }
 }
 
@@ -61,5 +62,18 @@ test "it catches a link that resolves to a find that never turned up" {
   expect audit.check_settled(catalog_of([find(1, 1), joined, find(3, 1)]), 1) fails Violation {
     rule: :right_link,
     ..,
+  }
+}
+
+test "a link's status has to name a find that's missing, or both finds' own numbers" {
+  var audit = audit_so_far()
+  joined = joins(id(1, 1), id(2, 1))
+  expect audit.agrees(joined, :pending(id(2, 1)))
+  for wrong in [id(1, 1), id(3, 1)] { expect not audit.agrees(joined, :pending(wrong)) }
+
+  audit.announce(find(2, 1), 2)
+  expect audit.agrees(joined, :resolved(1, 2))
+  for (from, to) in [(2, 1), (1, 1), (2, 2)] {
+    expect not audit.agrees(joined, :resolved(from, to))
   }
 }

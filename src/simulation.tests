@@ -1,5 +1,7 @@
-import ./catalog { Catalog }
+import ./catalog { Catalog, Entry }
 import ./links
+import ./messages { Answer }
+import ./samples { find }
 import ./settings { Percent }
 
 type Tablets = Int where 1 <= it <= 4
@@ -28,6 +30,7 @@ pub fn with_lost_tablet(settings: Settings) -> Simulation {
 fn expect_complete(settings: Settings) {
   outcome = run(settings)
   expect outcome.verdict == :settled
+  expect outcome.ended > settings.duration and outcome.site.registrar is not none
 
   ledger = outcome.site.ledger
   expect ledger.filter_map(entry => entry.number) == List.filled_by(settings.finds, i => i + 1)
@@ -148,6 +151,29 @@ test "links wait for their first find, their second or both, and then resolve" {
 test "a run that breaks a rule is reported as failed" {
   expect with_reused_number(Settings { tablets: 1 }).run((_, _) => {}).verdict
     == :broken(Violation { rule: :own_provisional, note: NoteId { tablet: 1, line: 1 } })
+}
+
+test "the audit sees what the registrar announces, and what settled tablets hold" {
+  // The audit knows of a find that no node has.
+  ghost = find(3, 999)
+  var simulation = Simulation.new(Settings {})
+  simulation.audit.check_receipt(ghost.id, ghost.content)
+  expect simulation.run((_, _) => {}).verdict
+    == :broken(Violation { rule: :complete, note: ghost.id })
+
+  entries: List<Entry> = [Entry { note: ghost, number: 1 }]
+  simulation.audit.check_answer(Answer { tablet: 1, start: 0, entries, has_more: false }, entries)
+  expect simulation.run((_, _) => {}).verdict is :broken(Violation { rule: :one_find, .. })
+}
+
+test "a run doesn't end while a node is down, or a note is still to be written" {
+  seed = each(1..=100)
+  expect_complete(Settings { seed, tablets: 1, finds: 2, links: 1, duration: 1s, crashes: 2 })
+  expect_complete(Settings { seed, tablets: 1, finds: 0, links: 0, duration: 1s, crashes: 2 })
+}
+
+test "a run doesn't end while a delayed message is still to land" {
+  expect run(Settings { loss: 0, delay: 2h }).ended > 1h
 }
 
 test "a run that can't settle ends, and is reported as failed" {
