@@ -87,6 +87,54 @@ test "the faults really happen, and every message is accounted for" {
   expect tally.sent + tally.repeated == tally.lost + tally.delivered + site.network.in_flight.size
 }
 
+test "a crash may keep none, some or all of a write, in each file" {
+  var kept = Set<(Text, Int)>()
+  for seed in 1..=30 {
+    // Tablet 1 has two lines and two entries to save, and the registrar has two entries.
+    var simulation = Simulation.new(Settings { seed })
+    edit site = simulation.site
+    for _ in 0..2 { site.write(1, :find("saved")) }
+    _ = site.save_tablet(1, 0s)
+    site.deliver(site.call(1, 0s) else panic("it's due"), 0s)
+    site.save_registrar()
+    site.deliver(site.answer()[0], 0s)
+    for id in [1, 1, 2, 2] { site.write(id, :find("later")) }
+    _ = site.save_tablet(2, 0s)
+    site.deliver(site.call(2, 0s) else panic("it's due"), 0s)
+
+    simulation.crash(:registrar)
+    simulation.crash(:tablet(1))
+    disk = simulation.site.stations[1].disk
+    kept.add(("ledger", simulation.site.ledger.size - 2))
+    kept.add(("lines", disk.lines.size - 2))
+    kept.add(("entries", disk.entries.size))
+  }
+
+  for file in ["ledger", "lines", "entries"] {
+    for count in 0..=2 { expect kept.has((file, count)) }
+  }
+}
+
+test "every node crashes, only during the digging, and nothing reaches one that's down or away" {
+  settings = Settings { seed: each(1..=5), finds: 300, duration: 1m, crashes: 60, outages: 6 }
+  var crashed = Set<Node>(), down = Set<Node>(), away = Map<TabletId, Duration>()
+  _ = Simulation.new(settings).run((time, happening) => match happening {
+    :crashed(node, _) => {
+      expect time <= settings.duration
+      crashed.add(node)
+      down.add(node)
+    }
+    :restarted(node) => _ = down.swap_remove(node)
+    :out_of_range(id, until) => away[id] = max(until, away.get(id) else 0s)
+    :delivered(:request(_, _, _)) => expect not down.has(:registrar)
+    :delivered(:answer(id, _, _)) =>
+      expect not down.has(:tablet(id)) and time >= (away.get(id) else 0s)
+    else => {}
+  })
+
+  expect crashed.size == settings.tablets + 1
+}
+
 test "just the links to a stranded tablet's finds stay pending" {
   outcome = run(Settings { seed: each(1..=10), finds: 40, links: 60, stranded: 1 })
   expect outcome.verdict == :settled

@@ -26,3 +26,10 @@ test "an outage cuts off one tablet for a while, and a stranded one is cut off f
   expect weather.is_in_range(1, back) and weather.is_in_range(2, 100s)
   expect weather.fate(edit rng, 3, 24h) == :lost
 }
+
+test "a second outage never cuts the first one short" (seed: Int) {
+  var rng = random.new(seed), weather = Weather.new(Settings {})
+  first = weather.start_outage(edit rng, 1, 1s)
+  expect weather.start_outage(edit rng, 1, 1s) >= first
+  expect not weather.is_in_range(1, first - 1ms)
+}
