@@ -14,6 +14,59 @@ test "a run prints the catalog and its result" with scenarios {
   })
 }
 
+test "the example in README.md" with scenarios {
+  with_tool(() => {
+    expected = """
+      Finds
+        #1  T1-1  shard 1
+        #2  T2-1  shard 2
+        #3  T1-3  shard 1
+        #4  T2-2  coin 1
+
+      Links
+        T1-2:  T1-1 lay with T2-1  #1 lay with #2
+        T1-4:  T1-3 lay with T3-3  PENDING, waiting for T3-3
+
+      Tablets
+        T1  has 6 of 6 entries  0 notes still to upload
+        T2  has 6 of 6 entries  0 notes still to upload
+        T3  has 0 of 6 entries  3 notes still to upload
+
+      Finds: 6 recorded, 4 numbered
+      Links: 3 noted, 1 resolved, 1 reached the registrar before their find
+      Messages: 124 sent, 42 lost, 8 repeated
+      Outages: 3
+      Crashes: 5, of which 2 cut a write short
+      Result: settled by 2:07.000, and every rule held
+
+      """
+    expect run_command("--finds 6 --links 3 --stranded 1 --seed 4")
+      == CommandResult { stdout: expected }
+  })
+}
+
+test "the report's numbers and counts are those in the trace" with scenarios {
+  with_tool(() => {
+    traced = run_command("--trace --seed {each(1..=3)}").stdout
+    (trace_text, some(summary)) = traced.cut_text("\n\n") else panic("there's no report")
+    crashes = trace_text.count(" crashed")
+    expect summary.contains(
+      "Crashes: {crashes}, of which {trace_text.count("middle of a write")} cut"
+    )
+    expect summary.contains("Outages: {trace_text.count("out of range")}\n")
+    expect summary.contains(", {trace_text.count("before its find")} reached the registrar")
+
+    rows = summary.lines().filter(line => line.starts_with("  #"))
+    expect rows.size == 20
+    for row in rows {
+      [number, id, kind, count] = row.words().list() else panic("a label has two words")
+      expect trace_text.count(" saved find {id}, {kind} {count}\n") == 1
+      expect trace_text.count(" registrar saved find {id} as ") == 1
+      expect trace_text.contains(" registrar saved find {id} as {number}\n")
+    }
+  })
+}
+
 test "settings that make no sense are refused" with scenarios {
   with_tool(() => {
     arguments = each(
