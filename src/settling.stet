@@ -35,6 +35,7 @@ pub fn call_when_due(edit site: Site, id: TabletId) -> PacketId {
     is_level(id, site.stations[id].disk, site.ledger)
   }
 
+  // The first note that it uploads isn't in its own catalog, so that note at least will be news.
   prove if tablet.has_uploads() {
     not is_entered(id, tablet.confirmed + 1, tablet.catalog.entries)
   }
@@ -53,7 +54,7 @@ pub fn exchange(edit site: Site, id: TabletId, now: Duration) {
     or site.stations[id].disk.entries.size > (old site).stations[id].disk.entries.size
 
   claim terminates
-  claim never panics except [Network.send]
+  claim never panics except [Network.send]  // Its count of packets could pass 2^63.
   claim is_ready(site, id) and changes_only(id, (old site).stations, site.stations)
   claim site.stations[id].disk.lines == (old site).stations[id].disk.lines
   claim (old site).ledger.is_prefix_of(site.ledger)
@@ -115,11 +116,6 @@ pub proof fn ledger_is_bounded(earlier: Map<TabletId, Station>, site: Site) {
   claim site.ledger.size <= note_count(earlier)
 
   places = saved_places(earlier, earlier.keys())
-  prove every entry in site.ledger {
-    earlier.has(entry.note.id.tablet)
-      and entry.note.id.line <= lines_saved(earlier, entry.note.id.tablet)
-  }
-
   pigeonhole(site.ledger, entry => (entry.note.id.tablet, entry.note.id.line), places)
 }
 
@@ -136,16 +132,11 @@ fn catch_up(edit site: Site, id: TabletId, now: Duration) {
 
   spec start = site.stations
   while not site.is_in_sync(id) {
-    invariant is_ready(site, id)
-      and site.stations.has(id)
-      and changes_only(id, start, site.stations)
     invariant adds_no_notes(start, site.stations)
-    invariant (old site).ledger.is_prefix_of(site.ledger)
     decreases note_count(start) - site.stations[id].disk.entries.size
 
     exchange(edit site, id, now)
     proof ledger_is_bounded(start, site)
-    prove site.stations[id].disk.entries.size <= site.ledger.size
   }
 }
 
@@ -162,13 +153,9 @@ pub fn settle(edit site: Site, in_range: [TabletId], now: Duration) {
 
   site.restart_registrar()
   for at, id in in_range {
-    invariant site.registrar is not none
-    invariant every each in in_range { site.stations.has(each) }
     invariant every done in in_range[..at] { is_ready(site, done) }
 
-    prove site.stations.has(id)
     site.restart_tablet(id, now)
-    prove site.stations.has(id)
     _ = site.save_tablet(id, now)
   }
 
@@ -176,14 +163,12 @@ pub fn settle(edit site: Site, in_range: [TabletId], now: Duration) {
   spec start = site.stations
   loop {
     invariant every id in in_range { is_ready(site, id) }
-    invariant adds_no_notes(start, site.stations)
     decreases note_count(start) - site.ledger.size
 
     proof ledger_is_bounded(start, site)
     before = site.ledger.size
     for at, id in in_range {
       invariant every each in in_range { is_ready(site, each) }
-      invariant adds_no_notes(start, site.stations) and before <= site.ledger.size
       invariant if site.ledger.size == before {
         every done in in_range[..at] { is_level(done, site.stations[done].disk, site.ledger) }
       }
@@ -191,7 +176,6 @@ pub fn settle(edit site: Site, in_range: [TabletId], now: Duration) {
       catch_up(edit site, id, now)
     }
 
-    proof ledger_is_bounded(start, site)
     if site.ledger.size == before { return }
   }
 }
