@@ -133,7 +133,9 @@ pub fn Tablet.receive(edit self, answer: Answer, now: Duration) {
   }
 
   // An answer only puts off the next call if nothing is left to upload, and then for 5 seconds.
-  claim @due() == (old self).due() or @due() == now or (@due() == now + 5s and not @has_uploads())
+  claim @due() == (old self).due()
+    or @due() == now
+    or (@due() == now + 5s and @confirmed == @notebook.saved)
 
   // An answer to a request from before a crash may start after entries that the crash lost.
   have = @catalog.entries.size
