@@ -49,20 +49,38 @@ The nodes' rules are src/tablet.stet and src/registrar.stet, which do no input o
 
 ## What's proved
 
-For any number of tablets, and any order of saves, losses, delays, repeats, crashes and restarts:
+**Nothing goes wrong,** for any number of tablets, and any order of saves, losses, delays, repeats, crashes and restarts:
 
 - A find has at most one permanent number, no two finds share one, and a saved assignment never changes.
 - Every permanent number that a tablet holds, or that's on its way to one, is on the registrar's disk. So no two tablets ever disagree about a find.
 - A saved provisional number always means the same note, and that note is what the registrar enters under it.
+- A tablet takes every find. It refuses a link just when both ends are the same, or an end is a line of its own that isn't a saved find.
 - A link is pending just as long as the catalog lacks one of the very finds that it names. Then it has their numbers, and keeps them as the catalog grows.
-- A tablet that counts as in sync holds the whole catalog, and every note that it saved is in there.
+- A tablet counts as in sync just when it's running with nothing left to save, it holds the whole catalog, and every note that it saved is in there.
 - A node can restart from whatever a crash left on its disk.
 
-The proofs are about the simulated site, where a disk keeps what it has saved, a crash keeps the first part of a write, and messages aren't corrupted or forged.
+**The tablets get in sync,** from any state that those faults can leave:
+
+- A tablet that's behind learns at least one more entry from each exchange that gets through: its call, the registrar's save, and the answer. No crash takes back an entry that it has saved, and the catalog never has more entries than the tablets have saved notes.
+- So if the nodes restart, the recorders stop and the tablets in range take turns to make exchanges, that comes to an end with all of them in sync (src/settling.stet).
+- Exchanges may overlap. Say that a tablet is behind, has nothing left to save, and calls. Whatever else is written, saved, sent, repeated or delivered meanwhile, it has more of the catalog once its messages have all landed, provided that nothing is lost and no node crashes (src/overlap.stet).
+- A tablet is due to call as soon as it starts or saves a note, and again 1 to 30 seconds after each call. An answer only puts that off if nothing is left to upload, and then for 5 seconds.
+
+**Where the proofs stop:**
+
+- They're about the simulated site, where a disk keeps what it has saved, a crash keeps the first part of a write, and messages aren't corrupted or forged.
+- They say that enough exchanges lead to sync, and not how long that takes. The end is proved for tablets that take turns. For exchanges that overlap, only the progress of each call is.
+- The command doesn't run src/settling.stet or src/overlap.stet. They call the same methods of `Site` that the simulation does.
+- They assume that memory doesn't run out, and that fewer than 2^63 messages are sent.
 
 ## What's only tested
 
-- That the tablets do get in sync once the faults stop, and the timing of retries.
-- The simulation's choice of faults, the options, and the printed report and trace.
+- That the simulation wakes each node, finishes its writes and delivers its messages, so that a run does settle, and before its deadline.
+- That the wait between retries doubles, and that a tablet fetches the next page at once.
+- That the simulation really makes each kind of fault, and links that wait for their first find, their second or both.
+- The options, and the printed report and trace.
+- The exit codes. No real run is known to fail, so the tests of exit code 1 run the command on simulations that they have spoiled.
 
-Each run is also checked as it goes by src/audit.stet, against its own record of what recorders entered and what the registrar announced.
+## What's checked as it runs
+
+src/audit.stet checks each run against its own record of what recorders entered and what the registrar announced. The audit itself is only tested.
