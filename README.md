@@ -61,7 +61,7 @@ The nodes' rules are src/tablet.stet and src/registrar.stet, which do no input o
 
 **The tablets get in sync,** from any state that those faults can leave:
 
-- A tablet that's behind learns at least one more entry from each exchange that gets through: its call, the registrar's save, and the answer. No crash takes back an entry that it has saved, and the catalog never has more entries than the tablets have saved notes.
+- A tablet that's behind, and has nothing left to save, learns at least one more entry from each exchange that gets through: its call, the registrar's save, and the answer. No crash takes back an entry that it has saved, and the catalog never has more entries than the tablets have saved notes.
 - So if the nodes restart, the recorders stop and the tablets in range take turns to make exchanges, that comes to an end with all of them in sync (src/settling.stet).
 - Exchanges may overlap. Say that a tablet is behind, has nothing left to save, and calls. Whatever else is written, saved, sent, repeated or delivered meanwhile, it has more of the catalog once its messages have all landed, provided that nothing is lost and no node crashes (src/overlap.stet).
 - A tablet is due to call as soon as it starts or saves a note, and again 1 to 30 seconds after each call. An answer only puts that off if nothing is left to upload, and then for 5 seconds.
