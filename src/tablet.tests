@@ -52,6 +52,17 @@ test "the next page is fetched at once, but a repeated answer prompts nothing" {
   expect tablet.next_request(20ms) is none
 }
 
+test "late copies of an answer don't keep a tablet from polling" {
+  var tablet = tablet_with(0), calls = List<Duration>()
+  for second in 0..=15 {
+    now = 1s * second
+    if tablet.next_request(now) is not none { calls.push(now) }
+    tablet.receive(page(0, []), now)
+  }
+
+  expect calls == [0s, 5s, 10s, 15s]
+}
+
 test "answers may overlap, come late, or leave a gap" {
   var tablet = tablet_with(0)
   finds = [find(2, 1), find(3, 1), find(2, 2)]
