@@ -33,7 +33,7 @@ pub fn Tablet.start(id: TabletId, disk: Files, now: Duration) -> Tablet {
     result.notebook.lines == disk.lines and result.catalog.entries == disk.entries
   }
 
-  claim if succeeds { result.due() == now }
+  claim if succeeds { result.due() == now and result.last_call() == now }
 
   notebook = Notebook.open(id, disk.lines)
   catalog = Catalog.restore(disk.entries)
@@ -47,7 +47,11 @@ pub fn Tablet.start(id: TabletId, disk: Files, now: Duration) -> Tablet {
   }
 }
 
-pub fn Tablet.write(edit self, content: Content) { @notebook.write(content) }
+pub fn Tablet.write(edit self, content: Content) {
+  claim @due() == (old self).due() and @last_call() == (old self).last_call()
+
+  @notebook.write(content)
+}
 
 pub fn Tablet.has_unsaved(self) -> Bool {
   @notebook.saved < @notebook.lines.size or @saved_entries < @catalog.entries.size
@@ -61,7 +65,14 @@ pub fn Tablet.unsaved(self) -> Files {
 // numbers the recorder may now write on the bags.
 pub fn Tablet.mark_saved(edit self, now: Duration) -> List<Note> {
   // A new note is due to be uploaded at once.
-  claim @due() == if old @notebook.saved < @notebook.lines.size { now } else { (old self).due() }
+  claim @due()
+    == if old @notebook.saved < @notebook.lines.size {
+      min((old self).due(), now)
+    } else {
+      (old self).due()
+    }
+
+  claim @last_call() == (old self).last_call()
 
   before = @notebook.saved
   @notebook.mark_saved()
@@ -74,6 +85,8 @@ pub fn Tablet.mark_saved(edit self, now: Duration) -> List<Note> {
 pub fn Tablet.has_uploads(self) -> Bool { @confirmed < @notebook.saved }
 
 pub fn Tablet.due(self) -> Duration { @schedule.due }
+
+pub fn Tablet.last_call(self) -> Duration { @schedule.last_call }
 
 // The request has as many of the waiting notes as fit, oldest first, and asks for what's lacking.
 pub spec fn is_next_request(request: Request, tablet: Tablet) -> Bool {
@@ -100,6 +113,7 @@ pub fn Tablet.next_request(edit self, now: Duration) -> Request? {
 
   // It never gives up, and never floods the registrar: the next try is 1 to 30 seconds away.
   claim if result is none { @due() == (old self).due() } else { now + 1s <= @due() <= now + 30s }
+  claim @last_call() == if result is none { (old self).last_call() } else { now }
 
   if now < @due() { return none }
   @schedule.back_off(now)
@@ -134,8 +148,9 @@ pub fn Tablet.receive(edit self, answer: Answer, now: Duration) {
 
   // An answer only puts off the next call if nothing is left to upload, and then for 5 seconds.
   claim @due() == (old self).due()
-    or @due() == now
+    or @due() == min((old self).due(), now)
     or (@due() == now + 5s and @confirmed == @notebook.saved)
+  claim @last_call() == (old self).last_call()
 
   // An answer to a request from before a crash may start after entries that the crash lost.
   have = @catalog.entries.size
