@@ -16,6 +16,7 @@
 - Links take lines in the notebook too, so a tablet's provisional find numbers have gaps. Permanent numbers have none, and follow the order of arrival.
 - A note that a crash lost before it was saved never had a number. The recorder enters it again.
 - A tablet that crashes just after learning a number may show that find as provisional, and its links as pending, until its next sync.
+- A tablet can't tell an old answer from a new one. So if it has nothing to upload, a late "that's all" can put off a retry, or the next page, until 5 seconds after its last call.
 - A tablet refuses a link from a find to itself, or to a line of its own that isn't a saved find. It can't check another tablet's number, so a mistyped one waits for whichever find has that number, perhaps for good.
 - A link is pending until both its finds have permanent numbers, even if both are on the tablet that noted it.
 - In a run, a link joins the newest bag and an older one, either way round, and is noted on any tablet, which may have neither find.

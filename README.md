@@ -16,14 +16,14 @@ Here the third tablet never comes into range, so the links to its finds stay pen
 
     $ tmp/main --finds 6 --links 3 --stranded 1 --seed 4
     Finds
-      #1  T1-1  shard 1
-      #2  T2-1  shard 2
-      #3  T1-3  shard 1
+      #1  T1-1  coin 3
+      #2  T2-1  coin 1
+      #3  T1-3  bone 3
       #4  T2-2  coin 1
 
     Links
-      T1-2:  T1-1 lay with T2-1  #1 lay with #2
-      T1-4:  T1-3 lay with T3-3  PENDING, waiting for T3-3
+      T1-2:  T1-1 lay inside T2-1  #1 lay inside #2
+      T2-3:  T3-2 lay inside T3-3  PENDING, waiting for T3-2
 
     Tablets
       T1  has 6 of 6 entries  0 notes still to upload
@@ -32,10 +32,10 @@ Here the third tablet never comes into range, so the links to its finds stay pen
 
     Finds: 6 recorded, 4 numbered
     Links: 3 noted, 1 resolved, 1 reached the registrar before their find
-    Messages: 124 sent, 42 lost, 8 repeated
+    Messages: 121 sent, 50 lost, 14 repeated
     Outages: 3
-    Crashes: 5, of which 2 cut a write short
-    Result: settled by 2:07.000, and every rule held
+    Crashes: 4, of which 1 cut a write short
+    Result: settled by 2:08.000, and every rule held
 
 ## How it works
 
@@ -64,7 +64,7 @@ The nodes' rules are src/tablet.stet and src/registrar.stet, which do no input o
 - A tablet that's behind, and has nothing left to save, learns at least one more entry from each exchange that gets through: its call, the registrar's save, and the answer. No crash takes back an entry that it has saved, and the catalog never has more entries than the tablets have saved notes.
 - So if the nodes restart, the recorders stop and the tablets in range take turns to make exchanges, that comes to an end with all of them in sync (src/settling.stet).
 - Exchanges may overlap. Say that a tablet is behind, has nothing left to save, and calls. Whatever else is written, saved, sent, repeated or delivered meanwhile, it has more of the catalog once its messages have all landed, provided that nothing is lost and no node crashes (src/overlap.stet).
-- A tablet is due to call as soon as it starts or saves a note, and again 1 to 30 seconds after each call. An answer only puts that off if nothing is left to upload, and then for 5 seconds.
+- A tablet is due to call as soon as it starts or saves a note, and again 1 to 30 seconds after each call. An answer only puts that off if nothing is left to upload, and then until 5 seconds after the last call. So no number of late answers can keep it from calling.
 
 **Where the proofs stop:**
 

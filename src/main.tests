@@ -18,14 +18,14 @@ test "the example in README.md" with scenarios {
   with_tool(() => {
     expected = """
       Finds
-        #1  T1-1  shard 1
-        #2  T2-1  shard 2
-        #3  T1-3  shard 1
+        #1  T1-1  coin 3
+        #2  T2-1  coin 1
+        #3  T1-3  bone 3
         #4  T2-2  coin 1
 
       Links
-        T1-2:  T1-1 lay with T2-1  #1 lay with #2
-        T1-4:  T1-3 lay with T3-3  PENDING, waiting for T3-3
+        T1-2:  T1-1 lay inside T2-1  #1 lay inside #2
+        T2-3:  T3-2 lay inside T3-3  PENDING, waiting for T3-2
 
       Tablets
         T1  has 6 of 6 entries  0 notes still to upload
@@ -34,10 +34,10 @@ test "the example in README.md" with scenarios {
 
       Finds: 6 recorded, 4 numbered
       Links: 3 noted, 1 resolved, 1 reached the registrar before their find
-      Messages: 124 sent, 42 lost, 8 repeated
+      Messages: 121 sent, 50 lost, 14 repeated
       Outages: 3
-      Crashes: 5, of which 2 cut a write short
-      Result: settled by 2:07.000, and every rule held
+      Crashes: 4, of which 1 cut a write short
+      Result: settled by 2:08.000, and every rule held
 
       """
     expect run_command("--finds 6 --links 3 --stranded 1 --seed 4")
@@ -130,7 +130,7 @@ fn spoiled_main() -> u8 {
 test "a run that breaks a rule, or never settles, says so and exits with 1" with scenarios {
   scenarios.run(spoiled_main, autostart: false, () => {
     (seed, ending) =
-      each((2, ": T1-1 was given to two notes\n"), (4, ": still not settled at 7:31.000\n"))
+      each((2, ": T1-1 was given to two notes\n"), (4, ": still not settled at 7:37.000\n"))
     result = run_command("--seed {seed}" + each("", " --trace"))
     expect result.exit_code == 1 and result.stderr == ""
     expect result.stdout.contains("\nResult: FAILED") and result.stdout.ends_with(ending)

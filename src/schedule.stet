@@ -30,9 +30,10 @@ pub fn Schedule.hurry(edit self, now: Duration) {
   @retry = first_retry
 }
 
-// The tablet is up to date, and only has to watch for other tablets' notes.
-pub fn Schedule.rest(edit self, now: Duration) {
-  @due = now + poll_interval
+// The tablet is up to date, and only has to watch for other tablets' notes. The wait runs from
+// the call and not from the answer, since any number of old answers may still turn up.
+pub fn Schedule.rest(edit self) {
+  @due = @last_call + poll_interval
   @retry = first_retry
 }
 
@@ -43,8 +44,8 @@ test "retries slow down to one every 30 seconds, and start again after an answer
     expect schedule.due == due
   }
 
-  schedule.rest(70s)
-  expect schedule.due == 75s
-  schedule.back_off(75s)
-  expect schedule.due == 76s
+  schedule.rest()
+  expect schedule.due == 66s
+  schedule.back_off(66s)
+  expect schedule.due == 67s
 }

@@ -303,7 +303,7 @@ fn Simulation.tend_tablet(edit self, id: TabletId) {
   // An earlier alarm is left to ring, since a tablet that isn't due does nothing.
   if @desks[id].alarm != due {
     @desks[id].alarm = due
-    @agenda.add(due - @agenda.now, :wake(id))
+    @agenda.add(max(due - @agenda.now, 0s), :wake(id))  // A slow answer can leave it overdue.
   }
 }
 

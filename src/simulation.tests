@@ -173,7 +173,15 @@ type End = first | second
 test "links wait for their first find, their second or both, and then resolve" {
   // For each link, the ends that it was seen waiting for, in order.
   var waits = Map<NoteId, List<End>>(), resolved = Set<NoteId>(), numbers = Map<NoteId, Int>()
-  settings = Settings { seed: each(1..=5), tablets: 5, finds: 60, links: 200, outages: 10 }
+  settings = Settings {
+    seed: each(1..=5),
+    tablets: 5,
+    finds: 60,
+    links: 200,
+    outages: 10,
+    loss: 90,
+  }
+
   _ = Simulation.new(settings).run((_, happening) => {
     if happening is :numbered(id, number) { numbers[id] = number }
     :link_changed(id, link, status) = happening else return

@@ -146,10 +146,11 @@ pub fn Tablet.receive(edit self, answer: Answer, now: Duration) {
     @catalog.entries == old @catalog.entries + news(answer, old @catalog.entries.size)
   }
 
-  // An answer only puts off the next call if nothing is left to upload, and then for 5 seconds.
+  // An answer only puts off the next call if nothing is left to upload, and then until 5 seconds
+  // after the last.
   claim @due() == (old self).due()
     or @due() == min((old self).due(), now)
-    or (@due() == now + 5s and @confirmed == @notebook.saved)
+    or (@due() == @last_call() + 5s and @confirmed == @notebook.saved)
   claim @last_call() == (old self).last_call()
 
   // An answer to a request from before a crash may start after entries that the crash lost.
@@ -163,7 +164,7 @@ pub fn Tablet.receive(edit self, answer: Answer, now: Duration) {
 
   // Only news prompts another request, or each repeated answer would start an exchange of its own.
   if not answer.has_more and not @has_uploads() {
-    @schedule.rest(now)
+    @schedule.rest()
   } else if @catalog.entries.size > have {
     @schedule.hurry(now)
   }

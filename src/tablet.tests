@@ -31,8 +31,8 @@ test "a find is uploaded again until it shows up in the catalog" {
 
   tablet.receive(page(1, [find(1, 1)]), 2s)
   expect tablet.catalog.number_of(id(1, 1)) == 2
-  expect tablet.due() == 7s
-  expect tablet.next_request(7s) == Request { tablet: 1, have: 2, notes: [] }
+  expect tablet.due() == 6s
+  expect tablet.next_request(6s) == Request { tablet: 1, have: 2, notes: [] }
 }
 
 test "a long backlog goes up in batches" {
