@@ -1,4 +1,4 @@
-import ./samples { find, id, joins, link }
+import ./samples { catalog_of, find, id, joins, link }
 
 test "a link that comes before both its finds waits for each in turn" {
   var catalog = Catalog.new(), news = LedgerNews.new()
@@ -15,4 +15,10 @@ test "a link that comes before both its finds waits for each in turn" {
   catalog.enter(find(2, 1))
   expect news.catch_up(catalog)
     == [:numbered(id(2, 1), 2), :link_changed(id(3, 1), joined, :resolved(1, 2))]
+}
+
+test "a link that comes before its find is early, although one write saves both" {
+  var news = LedgerNews.new()
+  catalog = catalog_of([find(1, 1), link(1, 2, id(1, 1), id(2, 1)), find(2, 1)])
+  expect news.catch_up(catalog).has(:early_link(id(1, 2)))
 }
