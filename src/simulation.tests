@@ -26,6 +26,19 @@ pub fn with_lost_tablet(settings: Settings) -> Simulation {
   simulation
 }
 
+// The ledger is in the order of arrival, so an early link names a find that isn't above it.
+fn count_early_links(ledger: [Entry]) -> Int {
+  var arrived = Set<NoteId>(), early = 0
+  for entry in ledger {
+    match entry.note.content {
+      :find(_) => arrived.add(entry.note.id)
+      :link(link) => if not (arrived.has(link.from) and arrived.has(link.to)) { early += 1 }
+    }
+  }
+
+  early
+}
+
 // Checks the end of a run without the audit's help.
 fn expect_complete(settings: Settings) {
   outcome = run(settings)
@@ -37,6 +50,7 @@ fn expect_complete(settings: Settings) {
   expect ledger.size == settings.finds + settings.links
   expect (outcome.tally.finds, outcome.tally.numbered) == (settings.finds, settings.finds)
   expect (outcome.tally.links, outcome.tally.resolved_links) == (settings.links, settings.links)
+  expect outcome.tally.early_links == count_early_links(ledger)
   for id in 1..=settings.tablets { expect outcome.site.tablet(id)?.catalog.entries == ledger }
 }
 
