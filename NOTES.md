@@ -20,6 +20,7 @@
 - A tablet refuses a link from a find to itself, or to a line of its own that isn't a saved find. It can't check another tablet's number, so a mistyped one waits for whichever find has that number, perhaps for good.
 - A link is pending until both its finds have permanent numbers, even if both are on the tablet that noted it.
 - In a run, a link joins the newest bag and an older one, either way round, and is noted on any tablet, which may have neither find.
+- The report counts a link as early if it's ahead of one of its finds in the catalog, or that find never came. If one write saved both, it was never shown as pending.
 - The same link noted twice is listed twice. Notes can't be edited or removed.
 - The registrar refuses a request from a tablet that has more of the catalog than the registrar has saved.
 - A stranded tablet's notes are counted in the report but aren't listed, and the run settles without it.

@@ -7,6 +7,7 @@ import ./notes { Link, NoteId }
 
 pub type LedgerNews {
   seen: Size = 0,
+  last_number: Int = 0,
   waiting: Map<NoteId, List<(NoteId, Link)>> = Map(),  // pending links, by the find that they lack
 }
 
@@ -18,13 +19,14 @@ pub fn LedgerNews.catch_up(edit self, catalog: Catalog) -> List<Happening> {
   for entry in catalog.entries[@seen..] {
     id = entry.note.id
     if entry.number is some(number) {
+      @last_number = number
       news.push(:numbered(id, number))
       if @waiting.swap_remove(id) is some(waiting) { changed.extend(waiting) }
     }
 
     if entry.note.content is :link(link) {
       changed.push((id, link))
-      if links.status(catalog, link) is :pending(_) { news.push(:early_link(id)) }
+      if is_early(links.status(catalog, link), @last_number) { news.push(:early_link(id)) }
     }
   }
 
@@ -36,4 +38,13 @@ pub fn LedgerNews.catch_up(edit self, catalog: Catalog) -> List<Happening> {
 
   @seen = catalog.entries.size
   news
+}
+
+// One write may save a link and then its find, so a link that has resolved can still be early.
+// Finds are numbered as they arrive, and `last_number` is the last that came before the link.
+fn is_early(status: links.Status, last_number: Int) -> Bool {
+  match status {
+    :pending(_) => true
+    :resolved(from, to) => max(from, to) > last_number
+  }
 }
