@@ -101,6 +101,13 @@ test "a trace shows a link waiting and then resolving, and doesn't change the ru
   })
 }
 
+test "a trace never says when a stranded tablet will be back in range" with scenarios {
+  with_tool(() => {
+    traced = run_command("--tablets 2 --stranded 1 --outages 10 --trace").stdout
+    expect traced.count("T2 is out of range until") == 0
+  })
+}
+
 test "--runs gives each seed the result that it has alone" with scenarios {
   with_tool(() => {
     var expected = ""
