@@ -28,6 +28,9 @@ fn happens(edit rng: Rng, chance: Percent) -> Bool { rng.below(100) < chance }
 
 // Takes a tablet out of range for up to half the digging. Returns when it will be back.
 pub fn Weather.start_outage(edit self, edit rng: Rng, id: TabletId, now: Duration) -> Duration {
+  // It really is back then, unless a later outage keeps it away.
+  claim @is_in_range(id, result)
+
   end = min(now + time_between(edit rng, 0s, @settings.duration / 2), @settings.duration)
   edit until = @away_until.get_or_insert(id, end)
   until = max(until, end)
