@@ -23,4 +23,4 @@
 - The report counts a link as early if it's ahead of one of its finds in the catalog, or that find never came. If one write saved both, it was never shown as pending.
 - The same link noted twice is listed twice. Notes can't be edited or removed.
 - The registrar refuses a request from a tablet that has more of the catalog than the registrar has saved.
-- A stranded tablet's notes are counted in the report but aren't listed, and the run settles without it.
+- A stranded tablet's notes are counted in the report but aren't listed, and the run settles without it. Outages only fall on the other tablets.

@@ -16,14 +16,14 @@ Here the third tablet never comes into range, so the links to its finds stay pen
 
     $ tmp/main --finds 6 --links 3 --stranded 1 --seed 4
     Finds
-      #1  T1-1  coin 3
-      #2  T2-1  coin 1
-      #3  T1-3  bone 3
-      #4  T2-2  coin 1
+      #1  T1-1  bone 3
+      #2  T1-2  bone 3
+      #3  T2-1  shard 3
+      #4  T2-3  shard 2
 
     Links
-      T1-2:  T1-1 lay inside T2-1  #1 lay inside #2
-      T2-3:  T3-2 lay inside T3-3  PENDING, waiting for T3-2
+      T2-2:  T1-1 joins T1-2  #1 joins #2
+      T2-4:  T2-3 joins T3-3  PENDING, waiting for T3-3
 
     Tablets
       T1  has 6 of 6 entries  0 notes still to upload
@@ -32,10 +32,10 @@ Here the third tablet never comes into range, so the links to its finds stay pen
 
     Finds: 6 recorded, 4 numbered
     Links: 3 noted, 1 resolved, 1 reached the registrar before their find
-    Messages: 121 sent, 50 lost, 14 repeated
+    Messages: 135 sent, 60 lost, 12 repeated
     Outages: 3
-    Crashes: 4, of which 1 cut a write short
-    Result: settled by 2:08.000, and every rule held
+    Crashes: 5, of which 3 cut a write short
+    Result: settled by 2:06.000, and every rule held
 
 ## How it works
 

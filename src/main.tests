@@ -18,14 +18,14 @@ test "the example in README.md" with scenarios {
   with_tool(() => {
     expected = """
       Finds
-        #1  T1-1  coin 3
-        #2  T2-1  coin 1
-        #3  T1-3  bone 3
-        #4  T2-2  coin 1
+        #1  T1-1  bone 3
+        #2  T1-2  bone 3
+        #3  T2-1  shard 3
+        #4  T2-3  shard 2
 
       Links
-        T1-2:  T1-1 lay inside T2-1  #1 lay inside #2
-        T2-3:  T3-2 lay inside T3-3  PENDING, waiting for T3-2
+        T2-2:  T1-1 joins T1-2  #1 joins #2
+        T2-4:  T2-3 joins T3-3  PENDING, waiting for T3-3
 
       Tablets
         T1  has 6 of 6 entries  0 notes still to upload
@@ -34,10 +34,10 @@ test "the example in README.md" with scenarios {
 
       Finds: 6 recorded, 4 numbered
       Links: 3 noted, 1 resolved, 1 reached the registrar before their find
-      Messages: 121 sent, 50 lost, 14 repeated
+      Messages: 135 sent, 60 lost, 12 repeated
       Outages: 3
-      Crashes: 4, of which 1 cut a write short
-      Result: settled by 2:08.000, and every rule held
+      Crashes: 5, of which 3 cut a write short
+      Result: settled by 2:06.000, and every rule held
 
       """
     expect run_command("--finds 6 --links 3 --stranded 1 --seed 4")
@@ -105,6 +105,7 @@ test "a trace never says when a stranded tablet will be back in range" with scen
   with_tool(() => {
     traced = run_command("--tablets 2 --stranded 1 --outages 10 --trace").stdout
     expect traced.count("T2 is out of range until") == 0
+    expect traced.count("T1 is out of range until") == 10
   })
 }
 
@@ -137,7 +138,7 @@ fn spoiled_main() -> u8 {
 test "a run that breaks a rule, or never settles, says so and exits with 1" with scenarios {
   scenarios.run(spoiled_main, autostart: false, () => {
     (seed, ending) =
-      each((2, ": T1-1 was given to two notes\n"), (4, ": still not settled at 7:37.000\n"))
+      each((2, ": T1-1 was given to two notes\n"), (4, ": still not settled at 7:32.000\n"))
     result = run_command("--seed {seed}" + each("", " --trace"))
     expect result.exit_code == 1 and result.stderr == ""
     expect result.stdout.contains("\nResult: FAILED") and result.stdout.ends_with(ending)

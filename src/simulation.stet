@@ -22,7 +22,7 @@ type Event =
   | wake(TabletId)
   | arrive(PacketId)
   | finish_write(Node)
-  | outage(TabletId)
+  | outage
   | crash(Node)
   | crash_in_next_write(Node)
   | restart(Node)
@@ -103,7 +103,7 @@ fn Simulation.plan_work(edit self) {
 }
 
 fn Simulation.plan_faults(edit self) {
-  for _ in 0..@settings.outages { @add_sometime(:outage(@any_tablet())) }
+  for _ in 0..@settings.outages { @add_sometime(:outage) }
 
   // Writes are brief and are where a crash does most harm, so half the crashes wait for one.
   for _ in 0..@settings.crashes {
@@ -136,7 +136,10 @@ fn Simulation.handle(edit self, event: Event) {
     }
     :arrive(packet) => @arrive(packet)
     :finish_write(node) => @finish_write(node)
-    :outage(id) => @record(:out_of_range(id, @weather.start_outage(edit @rng, id, @agenda.now)))
+    :outage => {
+      (id, until) = @weather.start_outage(edit @rng, @agenda.now)
+      @record(:out_of_range(id, until))
+    }
     :crash(node) => @crash(node)
     :crash_in_next_write(node) => @doomed.add(node)
     :restart(node) => @restart(node)

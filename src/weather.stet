@@ -26,15 +26,16 @@ pub fn time_between(edit rng: Rng, low: Duration, high: Duration) -> Duration {
 
 fn happens(edit rng: Rng, chance: Percent) -> Bool { rng.below(100) < chance }
 
-// Takes a tablet out of range for up to half the digging. Returns when it will be back.
-pub fn Weather.start_outage(edit self, edit rng: Rng, id: TabletId, now: Duration) -> Duration {
+// Takes a tablet out of range for up to half the digging. Returns which, and when it will be back.
+pub fn Weather.start_outage(edit self, edit rng: Rng, now: Duration) -> (TabletId, Duration) {
   // It really is back then, unless a later outage keeps it away.
-  claim @is_in_range(id, result)
+  claim @is_in_range(result.0, result.1)
 
+  id: TabletId = rng.between(1, @settings.reachable())
   end = min(now + time_between(edit rng, 0s, @settings.duration / 2), @settings.duration)
   edit until = @away_until.get_or_insert(id, end)
   until = max(until, end)
-  until
+  (id, until)
 }
 
 pub fn Weather.is_in_range(self, id: TabletId, now: Duration) -> Bool {

@@ -20,16 +20,18 @@ test "an outage cuts off one tablet for a while, and a stranded one is cut off f
   seed: Int,
 ) {
   var rng = random.new(seed), weather = Weather.new(Settings { tablets: 3, stranded: 1 })
-  back = weather.start_outage(edit rng, 1, 100s)
+  (away, back) = weather.start_outage(edit rng, 100s)
+  other = if away == 1 { 2 } else { 1 }
   expect 100s <= back <= 2m
-  expect weather.fate(edit rng, 1, back - 1ms) == :lost
-  expect weather.is_in_range(1, back) and weather.is_in_range(2, 100s)
+  expect weather.fate(edit rng, away, back - 1ms) == :lost
+  expect weather.is_in_range(away, back) and weather.is_in_range(other, 100s)
   expect weather.fate(edit rng, 3, 24h) == :lost
 }
 
 test "a second outage never cuts the first one short" (seed: Int) {
-  var rng = random.new(seed), weather = Weather.new(Settings {})
-  first = weather.start_outage(edit rng, 1, 1s)
-  expect weather.start_outage(edit rng, 1, 1s) >= first
+  var rng = random.new(seed), weather = Weather.new(Settings { tablets: 1 })
+  (_, first) = weather.start_outage(edit rng, 1s)
+  (_, second) = weather.start_outage(edit rng, 1s)
+  expect second >= first
   expect not weather.is_in_range(1, first - 1ms)
 }
