@@ -12,3 +12,11 @@ code=0
 "$PROGRAM" --tablets 0 2> err || code=$?
 test "$code" = 2
 grep -q -- --tablets err
+
+# A report that can't be written isn't a run that failed.
+for options in "" --trace "--runs 2"; do
+  code=0
+  "$PROGRAM" $options > /dev/full 2> err || code=$?
+  test "$code" = 3
+  grep -q 'output was lost' err
+done
