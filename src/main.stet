@@ -56,6 +56,10 @@ fn print_runs(
 
 // No real run is known to fail, so the tests of failure pass a `set_up` that spoils some.
 fn command(set_up: fn(Settings) -> Simulation) -> u8 {
+  // Exit code 1 means that a run failed. A failure that left main would exit with 1 too.
+  claim succeeds
+  claim if succeeds and result == 1 { print_run returned false or print_runs returned false }
+
   options = cli.read<Options>("findsync") catch e { return cli.report(e) }
   var passed = false
   io.with_stdout(print => {
