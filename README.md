@@ -10,7 +10,7 @@ Offline tablets on a dig give finds provisional numbers and note links between t
     tmp/main --runs 1000 --loss 60 # tries many seeds
     tmp/main --help                # lists the options
 
-Time is simulated, and the same options give the same run. The faults stop when the digging does, and the run goes on until the tablets have settled. It exits with 0 if they did and every rule held, 1 if not, and 2 for a wrong option. Every tablet's catalog is held in memory: 20 tablets with 150,000 notes take about 1 GB and 5 seconds.
+Time is simulated, and the same options give the same run. The faults stop when the digging does, and the run goes on until the tablets have settled. It exits with 0 if they did and every rule held, 1 if not, 2 for a wrong option and 3 if its output was lost. Every tablet's catalog is held in memory: 20 tablets with 150,000 notes take about 1 GB and 5 seconds.
 
 Here the third tablet never comes into range, so the links to its finds stay pending:
 

@@ -1,4 +1,4 @@
-// The command. It exits with 1 if a run fails, and with 2 for a wrong option.
+// The command. It exits with 1 if a run fails, 2 for a wrong option and 3 if its output was lost.
 import cli
 import io
 import ./report
@@ -58,7 +58,7 @@ fn print_runs(
 fn command(set_up: fn(Settings) -> Simulation) -> u8 {
   // Exit code 1 means that a run failed. A failure that left main would exit with 1 too.
   claim succeeds
-  claim if succeeds and result == 1 { print_run returned false or print_runs returned false }
+  claim if result == 1 { print_run returned false or print_runs returned false }
 
   options = cli.read<Options>("findsync") catch e { return cli.report(e) }
   var passed = false
@@ -67,7 +67,9 @@ fn command(set_up: fn(Settings) -> Simulation) -> u8 {
       some(runs) => print_runs(options.settings, runs, set_up, print)
       none => print_run(options, set_up, print)
     }
-  })
+  }) catch e {
+    return io.report(3, "findsync: output was lost: {e}")
+  }
 
   if passed { 0 } else { 1 }
 }

@@ -130,9 +130,7 @@ fn spoiled_main() -> u8 {
     2 => with_reused_number(settings)
     4 => with_lost_tablet(settings)
     else => Simulation.new(settings)
-  }) catch e {
-    panic("the output was lost: {e}")
-  }
+  })
 }
 
 test "a run that breaks a rule, or never settles, says so and exits with 1" with scenarios {
