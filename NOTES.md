@@ -2,7 +2,9 @@
 
 ## Open questions about the spec
 - Which finds does a tablet "know"? Here every tablet copies the whole catalog, so once the network settles it knows them all.
-- Can a disk be lost, or two tablets be set up with one id? The spec only has crashes, so here a disk keeps what it has saved, and each tablet has an id of its own.
+- Can a disk be lost, or two tablets be set up with one id? The spec only has crashes, so here a disk keeps what it has saved, and each tablet has an id of its own. If not, it goes wrong without warning. A wiped or twin tablet's new T1-1 is taken for the old one, so it shows that find's number and is never entered. A wiped registrar gives #1 out again, and only refuses a tablet until its new catalog is as long as the tablet's. Catching these would take a fresh id for each new disk.
+- Should a mistyped link be caught? A link to another tablet's number that doesn't exist yet joins whichever find later gets it, and can't be removed. A check digit in the provisional number would catch most slips.
+- Must a node keep working while its disk writes? Here a save is one step. A real node that took in a request in the middle of a write, and then called `mark_saved`, would announce a number that isn't on disk. To allow that, `mark_saved` would have to say how much was written.
 
 ## Rules that must always hold
 1. However often my find is uploaded, it has one permanent number, and keeps it.

@@ -10,7 +10,7 @@ Offline tablets on a dig give finds provisional numbers and note links between t
     tmp/main --runs 1000 --loss 60 # tries many seeds
     tmp/main --help                # lists the options
 
-Time is simulated, and the same options give the same run. The faults stop when the digging does, and the run goes on until the tablets have settled. It exits with 0 if they did and every rule held, 1 if not, 2 for a wrong option and 3 if its output was lost. Every tablet's catalog is held in memory: 20 tablets with 150,000 notes take about 1 GB and 5 seconds.
+Time is simulated, and the same options give the same run. The faults stop when the digging does, and the run goes on until the tablets have settled. It exits with 0 if they did and every rule held, 1 if not, 2 for a wrong option and 3 if its output was lost. Every tablet's catalog is held in memory: 20 tablets with 150,000 notes take about 1 GB and 5 seconds. The counts have no practical upper limit, so a huge one runs out of memory.
 
 Here the third tablet never comes into range, so the links to its finds stay pending:
 
@@ -63,13 +63,14 @@ The nodes' rules are src/tablet.stet and src/registrar.stet, which do no input o
 
 - A tablet that's behind, and has nothing left to save, learns at least one more entry from each exchange that gets through: its call, the registrar's save, and the answer. No crash takes back an entry that it has saved, and the catalog never has more entries than the tablets have saved notes.
 - So if the nodes restart, the recorders stop and the tablets in range take turns to make exchanges, that comes to an end with all of them in sync (src/settling.stet).
-- Exchanges may overlap. Say that a tablet is behind, has nothing left to save, and calls. Whatever else is written, saved, sent, repeated or delivered meanwhile, it has more of the catalog once its messages have all landed, provided that nothing is lost and no node crashes (src/overlap.stet).
+- Exchanges may overlap. Say that a tablet is behind, has nothing left to save, and calls. Whatever else is written, saved, sent, repeated or delivered meanwhile, it has more of the catalog once the registrar has answered it and its messages have all landed, provided that nothing is lost and no node crashes (src/overlap.stet).
 - A tablet is due to call as soon as it starts or saves a note, and again 1 to 30 seconds after each call. An answer only puts that off if nothing is left to upload, and then until 5 seconds after the last call. So no number of late answers can keep it from calling.
 
 **Where the proofs stop:**
 
-- They're about the simulated site, where a disk keeps what it has saved, a crash keeps the first part of a write, and messages aren't corrupted or forged.
-- They say that enough exchanges lead to sync, and not how long that takes. The end is proved for tablets that take turns. For exchanges that overlap, only the progress of each call is.
+- They're about the simulated site, where a disk keeps what it has saved, a crash keeps the first few notes of a write and never half of one, and messages aren't corrupted or forged.
+- A save is one step, which puts all that the node holds on its disk. With a real disk, a node would have to hold back new notes and messages while it writes.
+- They say that enough exchanges lead to sync, and not how long that takes. The end is proved for tablets that take turns. For exchanges that overlap, only the progress of each call is, and not that the registrar ever finds a moment to answer.
 - The command doesn't run src/settling.stet or src/overlap.stet. They call the same methods of `Site` that the simulation does.
 - They assume that memory doesn't run out, and that fewer than 2^63 messages are sent.
 

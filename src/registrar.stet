@@ -53,7 +53,8 @@ pub fn Registrar.receive(edit self, request: Request) {
 
 pub fn Registrar.unsaved(self) -> [Entry] { @catalog.entries[@saved..] }
 
-// Says that everything in `unsaved` is now on disk.
+// Says that everything in `unsaved` is now on disk. So don't call `receive` between reading
+// `unsaved` and calling this, or a number that was never written would be announced.
 pub fn Registrar.mark_saved(edit self) { @saved = @catalog.entries.size }
 
 // The answer goes to that tablet, has as much as fits of what it lacks, and says if there's more.
@@ -64,7 +65,7 @@ pub spec fn is_next_page(page: Answer, waiter: Waiter, saved: Int) -> Bool {
     and page.has_more == (page.start + page.entries.size < saved)
 }
 
-// Requests wait while anything is unsaved, so one write serves all that arrived during it.
+// Requests wait while anything is unsaved, so one write serves all that arrived before it.
 pub fn Registrar.take_answers(edit self) -> List<Answer> {
   // An answer holds only entries that are on disk.
   claim every answer in result { is_excerpt(answer, @catalog.entries[..@saved]) }

@@ -207,6 +207,7 @@ fn Simulation.arrive(edit self, packet: PacketId) {
   @tend(node)
 }
 
+// A write takes in all that the node holds when it finishes, even what came after it started.
 fn Simulation.start_write(edit self, node: Node) {
   if @writing.has(node) { return }
   @writing.add(node)

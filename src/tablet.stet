@@ -62,7 +62,8 @@ pub fn Tablet.unsaved(self) -> Files {
 }
 
 // Says that everything in `unsaved` is now on disk. Returns the new notes, whose provisional
-// numbers the recorder may now write on the bags.
+// numbers the recorder may now write on the bags. Don't call `write` or `receive` between reading
+// `unsaved` and calling this, or what they add would count as saved.
 pub fn Tablet.mark_saved(edit self, now: Duration) -> List<Note> {
   // A new note is due to be uploaded at once.
   claim @due()
