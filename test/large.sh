@@ -17,3 +17,7 @@ grep '^  #' out > finds
 test "$(wc -l < finds)" -eq 50000
 test "$(awk '{ print $1 }' finds | sort -u | wc -l)" -eq 50000
 test "$(awk '{ print $2 }' finds | sort -u | wc -l)" -eq 50000
+
+# A backlog that takes over 10 minutes to upload isn't taken for a run that's stuck.
+"$PROGRAM" --tablets 1 --finds 200000 --links 0 --duration 0s > out
+grep -q '^Result: settled by [1-9][0-9]:' out
