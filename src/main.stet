@@ -1,8 +1,11 @@
-// The command. It exits with 1 if a run fails, 2 for a wrong option and 3 if its output was lost.
+// The command. It exits with 1 if a run fails, 2 for a wrong option or script and 3 if its output
+// was lost.
 import cli
 import io
+import ./player { Player }
 import ./report
-import ./settings { Settings }
+import ./script { Malformed, Step }
+import ./settings { Settings, TabletCount }
 import ./simulation { Simulation }
 import ./trace
 
@@ -11,8 +14,9 @@ type RunCount = Int where it >= 1
 // Simulates a dig whose tablets get permanent numbers for their finds from one registrar.
 data Options {
   settings: Settings,
-  trace: Bool,      // print each thing that happens
-  runs: RunCount?,  // try this many seeds, from --seed on, and print a line for each
+  trace: Bool,        // print each thing that happens
+  runs: RunCount?,    // try this many seeds, from --seed on, and print a line for each
+  script: cli.File?,  // play the steps in this file instead, with no other option but --tablets
 }
   where not (trace and runs is not none), "--trace is for one run, so it can't go with --runs",
     if runs is some(count) { settings.seed.checked_add(count - 1) is not none },
@@ -54,6 +58,40 @@ fn print_runs(
   passed == runs
 }
 
+// This goes by the arguments, since Options can't tell `--seed 1` from no `--seed` at all. A value
+// can't pass for an option, as cli only takes one that starts with dashes after an `=`.
+fn is_forbidden_with_script(argument: Str) -> Bool {
+  (name, _) = argument.cut('=')
+  name.starts_with("--") and name is not "--script" | "--tablets" | "--"
+}
+
+// Reads the whole script before it plays any of it, and returns the exit code.
+fn play_script(path: Path, tablets: TabletCount) -> u8 {
+  if Env.args().any(argument => is_forbidden_with_script(argument)) {
+    return cli.report(cli.invalid("findsync", "only --tablets may go with --script"))
+  }
+
+  var steps = List<(Int, Step)>(), line_number = 0
+  io.reader(path).each_line(line => {
+    line_number += 1
+    if script.parse_line(line, tablets) is some(step) { steps.push((line_number, step)) }
+  }) catch e {
+    return match e {
+      Malformed(problem) => io.report(2, "findsync: line {line_number}: {problem.message}")
+      io.Error(reason) => io.report(2, "findsync: {reason}")
+    }
+  }
+
+  var player = Player.new(tablets)
+  for (line, step) in steps {
+    io.write_stdout(player.play_line(line, step)) catch e { return report_lost_output(e) }
+  }
+
+  0
+}
+
+fn report_lost_output(e: io.Error) -> u8 { io.report(3, "findsync: output was lost: {e}") }
+
 // No real run is known to fail, so the tests of failure pass a `set_up` that spoils some.
 fn command(set_up: fn(Settings) -> Simulation) -> u8 {
   // Exit code 1 means that a run failed. A failure that left main would exit with 1 too.
@@ -61,6 +99,8 @@ fn command(set_up: fn(Settings) -> Simulation) -> u8 {
   claim if result == 1 { print_run returned false or print_runs returned false }
 
   options = cli.read<Options>("findsync") catch e { return cli.report(e) }
+  if options.script is some(file) { return play_script(file.path(), options.settings.tablets) }
+
   var passed = false
   io.with_stdout(print => {
     passed = match options.runs {
@@ -68,7 +108,7 @@ fn command(set_up: fn(Settings) -> Simulation) -> u8 {
       none => print_run(options, set_up, print)
     }
   }) catch e {
-    return io.report(3, "findsync: output was lost: {e}")
+    return report_lost_output(e)
   }
 
   if passed { 0 } else { 1 }

@@ -1,5 +1,5 @@
 // These tests run the real main on a simulated machine.
-import server/scenarios { CommandResult, run_command }
+import server/scenarios { CommandResult, run_command, write_file }
 import ./simulation { with_lost_tablet, with_reused_number }
 
 fn with_tool(scene: fn()) { scenarios.run(main, autostart: false, scene) }
@@ -158,5 +158,64 @@ test "--runs tries every seed, and exits with 1 if any of them fails" with scena
         if seed is 2 | 4 { "seed {seed}: FAILED" } else { "seed {seed}: settled" }
       )
     }
+  })
+}
+
+fn run_script(text: [u8], options: Str = "") -> CommandResult {
+  write_file("dig.txt", text)
+  run_command("--script dig.txt {options}")
+}
+
+test "a script prints only its steps, counts every line, and exits with 0" with scenarios {
+  with_tool(() => {
+    expect run_script("# A comment\r\n\r\nlink T4 T4-1 joins T1-1\r\nfind T4 coin", "--tablets 4")
+      == CommandResult { stdout: "line 3 refused: T4-1 isn't a find\nT4 saved find T4-1, coin\n" }
+    expect run_script("", each("", "--tablets=1")) == CommandResult {}
+  })
+}
+
+test "the first malformed line is named, and nothing plays" with scenarios {
+  with_tool(() => {
+    result = run_script("""
+      find T1 coin
+      # There are only three tablets.
+      find T4 bone
+      link T1 T1-1 touches T2-1
+      """)
+    expect result == CommandResult {
+      exit_code: 2,
+      stderr: "findsync: line 3: the dig has no such tablet, so give more --tablets\n",
+    }
+  })
+}
+
+test "a script that can't be read exits with 2" with scenarios {
+  with_tool(() => {
+    expect run_command(each("--script missing.txt", "--script .", "--script"))
+      is CommandResult { exit_code: 2, stdout: "", .. }
+  })
+}
+
+test "no option but --tablets goes with a script, even at its default" with scenarios {
+  with_tool(() => {
+    option = each(
+      "--loss 50",
+      "--seed 1",
+      "--finds 20",
+      "--links=10",
+      "--duration 2m",
+      "--loss 20",
+      "--repeat 10",
+      "--delay 10s",
+      "--outages 3",
+      "--crashes 6",
+      "--stranded 0",
+      "--trace",
+      "--runs 1",
+    )
+
+    result = run_script("find T1 coin\n", option)
+    expect result.exit_code == 2 and result.stdout == ""
+    expect result.stderr.contains("only --tablets may go with --script")
   })
 }

@@ -3,7 +3,7 @@ import unicode
 import ./catalog { Catalog, Number }
 import ./history { Tally }
 import ./links
-import ./notes { Link }
+import ./notes { Link, Note }
 import ./simulation { Outcome, Verdict }
 import ./site { Site }
 
@@ -35,22 +35,27 @@ fn section(title: Str, rows: [List<Text>]) -> Text {
   "{title}\n" + unicode.format_table(rows.map(row => [""] + row), []) + "\n"
 }
 
-fn catalog_text(catalog: Catalog) -> Text {
-  var find_rows = List<List<Text>>(), link_rows = List<List<Text>>()
-  for entry in catalog.entries {
-    match entry.note.content {
-      :find(label) => {
-        number = entry.number else panic("every find in a catalog has a number")
-        find_rows.push([permanent(number), "{entry.note.id}", label])
-      }
-      :link(link) => {
-        status = links.status(catalog, link)
-        link_rows.push(["{entry.note.id}:", link_text(link), status_text(link, status)])
-      }
+// A tablet's `unentered` notes, which its catalog lacks, come last.
+pub fn catalog_text(catalog: Catalog, unentered: [Note] = []) -> Text {
+  var rows = Rows {}
+  for entry in catalog.entries { rows.add(entry.note, catalog) }
+  for note in unentered { rows.add(note, catalog) }
+  section("Finds", rows.finds) + section("Links", rows.links)
+}
+
+data Rows { finds: List<List<Text>> = [], links: List<List<Text>> = [] }
+
+fn Rows.add(edit self, note: Note, catalog: Catalog) {
+  match note.content {
+    :find(label) => {
+      number = catalog.number_of(note.id).map(number => permanent(number)) else "?"
+      @finds.push([number, "{note.id}", label])
+    }
+    :link(link) => {
+      status = links.status(catalog, link)
+      @links.push(["{note.id}:", link_text(link), status_text(link, status)])
     }
   }
-
-  section("Finds", find_rows) + section("Links", link_rows)
 }
 
 fn tablets_text(site: Site) -> Text {

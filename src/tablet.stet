@@ -85,6 +85,11 @@ pub fn Tablet.mark_saved(edit self, now: Duration) -> List<Note> {
 
 pub fn Tablet.has_uploads(self) -> Bool { @confirmed < @notebook.saved }
 
+// The saved notes that its catalog lacks, in the notebook's order.
+pub fn Tablet.unentered(self) -> List<Note> {
+  @notebook.saved_notes(@confirmed, @notebook.saved).filter(note => not @catalog.has(note.id))
+}
+
 pub fn Tablet.due(self) -> Duration { @schedule.due }
 
 pub fn Tablet.last_call(self) -> Duration { @schedule.last_call }

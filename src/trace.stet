@@ -6,7 +6,7 @@ pub fn line(time: Duration, happening: Happening) -> Text {
   "{clock(time).pad_start(9)}  {happening_text(happening)}\n"
 }
 
-fn happening_text(happening: Happening) -> Text {
+pub fn happening_text(happening: Happening) -> Text {
   match happening {
     :noted(note) => match note.content {
       :find(label) => "T{note.id.tablet} saved find {note.id}, {label}"
@@ -26,7 +26,7 @@ fn happening_text(happening: Happening) -> Text {
   }
 }
 
-fn node_text(node: Node) -> Text {
+pub fn node_text(node: Node) -> Text {
   match node {
     :registrar => "registrar"
     :tablet(id) => "T{id}"

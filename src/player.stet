@@ -1,0 +1,67 @@
+// Plays a script's steps on a site, with no clock and no chance.
+import ./history { Node }
+import ./notebook
+import ./notes { Content, TabletId }
+import ./report { catalog_text }
+import ./script { Step }
+import ./site { Site }
+import ./tablet { Tablet }
+import ./trace { happening_text, node_text }
+
+// A tablet's timer decides nothing in a script, so any time will do.
+const now = 0s
+
+// Why a step can't be done.
+pub type Refusal = bad_link(notebook.Refusal)
+
+pub fn Refusal.reason(self) -> Text {
+  match self {
+    :bad_link(:links_to_itself) => "a find can't link to itself"
+    :bad_link(:no_such_find(id)) => "{id} isn't a find"
+  }
+}
+
+pub type Player { site: Site }
+
+pub fn Player.new(tablets: Size) -> Player { Player { site: Site.new(tablets) } }
+
+// Plays the step on this line of the script, and returns what it prints.
+pub fn Player.play_line(edit self, line: Int, step: Step) -> Text {
+  @play(step) catch refusal { "line {line} refused: {refusal.reason()}\n" }
+}
+
+fn Player.play(edit self, step: Step) -> Text {
+  match step {
+    :write(id, content) => @write(id, content) + "\n"
+    :show(node) => @show(node)
+  }
+}
+
+fn Player.tablet(self, id: TabletId) -> read Tablet {
+  @site.tablet(id) else panic("the tablet is running")
+}
+
+fn Player.write(edit self, id: TabletId, content: Content) -> Text {
+  @site.write(id, content) catch reason { fail Refusal.bad_link(reason) }
+  [note] = @site.save_tablet(id, now) else panic("all but this note was saved already")
+  happening_text(:noted(note))
+}
+
+fn Player.show(self, node: Node) -> Text {
+  match node {
+    :registrar => {
+      registrar = @site.registrar else panic("the registrar is running")
+      catalog = registrar.catalog
+      size_text(node, catalog.entries.size) + "\n" + catalog_text(catalog)
+    }
+    :tablet(id) => {
+      tablet = @tablet(id)
+      catalog = tablet.catalog
+      size_text(node, catalog.entries.size) + "\n" + catalog_text(catalog, tablet.unentered())
+    }
+  }
+}
+
+fn size_text(node: Node, entries: Size) -> Text {
+  "{node_text(node)} has {entries.with_noun("entry", "entries")}"
+}

@@ -1,0 +1,69 @@
+// Reads the lines of a script.
+import ./history { Node }
+import ./notes { Content, Line, Link, NoteId, Relation, TabletId }
+
+pub type Step = write(TabletId, Content) | show(Node)
+
+// Why a line isn't a step.
+pub table Malformed | message: LogLine {
+  not_utf8          | "this isn't UTF-8"
+  not_a_step        | "this isn't a step, or has too few or too many words"
+  no_label          | "a find needs a label"
+  not_a_tablet      | "a tablet is written like T1"
+  beyond_tablets    | "the dig has no such tablet, so give more --tablets"
+  not_an_id         | "a provisional number is written like T1-1"
+  not_a_relation    | "a link says joins, lay with or lay inside"
+}
+
+// Reads a line for a dig with this many tablets. Returns none for a blank line or a comment.
+pub fn parse_line(bytes: [u8], tablets: Size) -> Step? {
+  line = (bytes.utf8() else fail Malformed.not_utf8).trim()
+  if line.is_empty() or line.starts_with("#") { return none }
+
+  words = line.words().list()
+  match words {
+    ["find", _] => fail Malformed.no_label
+    ["find", tablet, ..] => {
+      label = line.trim_prefix("find").trim().trim_prefix(tablet).trim()
+      :write(parse_tablet(tablet, tablets), :find(label))
+    }
+    ["link", tablet, _, _, _, ..] =>
+      :write(parse_tablet(tablet, tablets), :link(parse_link(words[2..])))
+    ["show", node] => :show(parse_node(node, tablets))
+    else => fail Malformed.not_a_step
+  }
+}
+
+fn parse_link(words: [Str]) -> Link {
+  require words.size >= 2
+
+  between = words[1..words.size - 1].join(" ")
+  relation =
+    Relation.all.first_where(each => each.words == between) else fail Malformed.not_a_relation
+  from = note_id(words[0]) else fail Malformed.not_an_id
+  to = note_id(words[words.size - 1]) else fail Malformed.not_an_id
+  Link { from, relation, to }
+}
+
+fn parse_node(word: Str, tablets: Size) -> Node {
+  if word == "registrar" { :registrar } else { :tablet(parse_tablet(word, tablets)) }
+}
+
+fn parse_tablet(word: Str, tablets: Size) -> TabletId {
+  id = tablet_id(word) else fail Malformed.not_a_tablet
+  if id > tablets { fail Malformed.beyond_tablets }
+  id
+}
+
+// The tablet needn't be in this dig.
+fn note_id(word: Str) -> NoteId? {
+  (tablet, line) = word.cut('-')
+  NoteId { tablet: try tablet_id(tablet), line: try Line.of(try plain_number(try line)) }
+}
+
+fn tablet_id(word: Str) -> TabletId? { TabletId.of(try plain_number(try word.strip_prefix("T"))) }
+
+// With no leading zeros, a name has one spelling.
+fn plain_number(digits: Str) -> Int? {
+  if digits.starts_with("0") { none } else { digits.parse_digits(10) }
+}
