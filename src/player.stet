@@ -4,6 +4,7 @@ import ./notebook
 import ./notes { Content, TabletId }
 import ./report { catalog_text }
 import ./script { Step }
+import ./settling
 import ./site { Site }
 import ./tablet { Tablet }
 import ./trace { happening_text, node_text }
@@ -33,6 +34,8 @@ pub fn Player.play_line(edit self, line: Int, step: Step) -> Text {
 fn Player.play(edit self, step: Step) -> Text {
   match step {
     :write(id, content) => @write(id, content) + "\n"
+    :sync(id) => @sync(id) + "\n"
+    :settle => @settle() + "\n"
     :show(node) => @show(node)
   }
 }
@@ -45,6 +48,16 @@ fn Player.write(edit self, id: TabletId, content: Content) -> Text {
   @site.write(id, content) catch reason { fail Refusal.bad_link(reason) }
   [note] = @site.save_tablet(id, now) else panic("all but this note was saved already")
   happening_text(:noted(note))
+}
+
+fn Player.sync(edit self, id: TabletId) -> Text {
+  settling.catch_up(edit @site, id, now)
+  size_text(:tablet(id), @tablet(id).catalog.entries.size)
+}
+
+fn Player.settle(edit self) -> Text {
+  settling.settle(edit @site, @site.stations.keys(), now)
+  "settled with {@site.ledger.size.with_noun("entry", "entries")}"
 }
 
 fn Player.show(self, node: Node) -> Text {

@@ -54,3 +54,94 @@ test "a refused link gives the first reason, and takes no line of the notebook" 
 
     """
 }
+
+test "a link that arrives first waits for its very find, on each node until that has it" {
+  script = """
+    # The link reaches the registrar before T2's shard does.
+    find T1 rim shard
+    find T2 rim shard
+    link T1 T1-1 joins T2-1
+    show T1
+    sync T1
+    find T3 rim shard
+    sync T3
+    show registrar
+    sync T2
+    show T1
+    settle
+    show T1
+    """
+  expect played(script) == """
+    T1 saved find T1-1, rim shard
+    T2 saved find T2-1, rim shard
+    T1 saved link T1-2, T1-1 joins T2-1
+    T1 has 0 entries
+    Finds
+      ?  T1-1  rim shard
+
+    Links
+      T1-2:  T1-1 joins T2-1  PENDING, waiting for T1-1
+
+    T1 has 2 entries
+    T3 saved find T3-1, rim shard
+    T3 has 3 entries
+    registrar has 3 entries
+    Finds
+      #1  T1-1  rim shard
+      #2  T3-1  rim shard
+
+    Links
+      T1-2:  T1-1 joins T2-1  PENDING, waiting for T2-1
+
+    T2 has 4 entries
+    T1 has 2 entries
+    Finds
+      #1  T1-1  rim shard
+
+    Links
+      T1-2:  T1-1 joins T2-1  PENDING, waiting for T2-1
+
+    settled with 4 entries
+    T1 has 4 entries
+    Finds
+      #1  T1-1  rim shard
+      #2  T3-1  rim shard
+      #3  T2-1  rim shard
+
+    Links
+      T1-2:  T1-1 joins T2-1  #1 joins #3
+
+
+    """
+}
+
+test "a link shows its numbers once the tablet has both finds, even before it's uploaded" {
+  script = """
+    find T2 jar
+    find T2 lid
+    sync T2
+    link T1 T2-2 joins T2-1
+    link T3 T2-2 joins T2-1
+    settle
+    link T1 T2-1 lay with T2-2
+    show T1
+    """
+  expect played(script).ends_with("""
+    Links
+      T1-1:  T2-2 joins T2-1     #2 joins #1
+      T3-1:  T2-2 joins T2-1     #2 joins #1
+      T1-2:  T2-1 lay with T2-2  #1 lay with #2
+
+
+    """)
+}
+
+test "sync and settle go on for as many exchanges as it takes" {
+  script = "find T3 shard\n".repeat(1000) + "sync T3\nfind T2 coin\nsettle\nshow T1"
+  expect played(script).lines()[1000..1004] == [
+    "T3 has 1,000 entries",
+    "T2 saved find T2-1, coin",
+    "settled with 1,001 entries",
+    "T1 has 1,001 entries",
+  ]
+}

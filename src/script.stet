@@ -2,7 +2,7 @@
 import ./history { Node }
 import ./notes { Content, Line, Link, NoteId, Relation, TabletId }
 
-pub type Step = write(TabletId, Content) | show(Node)
+pub type Step = write(TabletId, Content) | sync(TabletId) | settle | show(Node)
 
 // Why a line isn't a step.
 pub table Malformed | message: LogLine {
@@ -29,6 +29,8 @@ pub fn parse_line(bytes: [u8], tablets: Size) -> Step? {
     }
     ["link", tablet, _, _, _, ..] =>
       :write(parse_tablet(tablet, tablets), :link(parse_link(words[2..])))
+    ["sync", tablet] => :sync(parse_tablet(tablet, tablets))
+    ["settle"] => :settle
     ["show", node] => :show(parse_node(node, tablets))
     else => fail Malformed.not_a_step
   }

@@ -1,5 +1,6 @@
-// Why the tablets get in sync once the network settles. The command doesn't run this. It plays out
-// a calm network on a site, so that its claims can say where that leads from any state at all.
+// Why the tablets get in sync once the network settles. This plays out a calm network on a site,
+// so that its claims can say where that leads from any state at all. A script's `sync` and `settle`
+// run it, and a random run doesn't.
 import ./catalog { Entry }
 import ./messages { Request }
 import ./notes { TabletId }
@@ -120,7 +121,7 @@ pub proof fn ledger_is_bounded(earlier: Map<TabletId, Station>, site: Site) {
 }
 
 // Has one tablet make exchanges until it's in sync.
-fn catch_up(edit site: Site, id: TabletId, now: Duration) {
+pub fn catch_up(edit site: Site, id: TabletId, now: Duration) {
   proved require is_ready(site, id)
 
   claim terminates
