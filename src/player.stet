@@ -1,28 +1,32 @@
 // Plays a script's steps on a site, with no clock and no chance.
-import ./history { Node }
+import ./history { Envelope, Node }
 import ./notebook
 import ./notes { Content, TabletId }
 import ./report { catalog_text }
 import ./script { Step }
 import ./settling
-import ./site { Site }
+import ./site { PacketId, Site }
 import ./tablet { Tablet }
-import ./trace { happening_text, node_text }
+import ./trace { envelope_text, happening_text, node_text }
 
 // A tablet's timer decides nothing in a script, so any time will do.
 const now = 0s
 
 // Why a step can't be done.
-pub type Refusal = bad_link(notebook.Refusal)
+pub type Refusal = no_message(Text) | bad_link(notebook.Refusal)
 
 pub fn Refusal.reason(self) -> Text {
   match self {
+    :no_message(name) => "no message {name}"
     :bad_link(:links_to_itself) => "a find can't link to itself"
     :bad_link(:no_such_find(id)) => "{id} isn't a find"
   }
 }
 
-pub type Player { site: Site }
+pub type Player {
+  site: Site,
+  messages: Map<Text, PacketId> = Map(),  // These stay in flight, and only copies are delivered.
+}
 
 pub fn Player.new(tablets: Size) -> Player { Player { site: Site.new(tablets) } }
 
@@ -34,6 +38,8 @@ pub fn Player.play_line(edit self, line: Int, step: Step) -> Text {
 fn Player.play(edit self, step: Step) -> Text {
   match step {
     :write(id, content) => @write(id, content) + "\n"
+    :send(id) => @send(id) + "\n"
+    :deliver(name) => @deliver(name) + "\n"
     :sync(id) => @sync(id) + "\n"
     :settle => @settle() + "\n"
     :show(node) => @show(node)
@@ -48,6 +54,35 @@ fn Player.write(edit self, id: TabletId, content: Content) -> Text {
   @site.write(id, content) catch reason { fail Refusal.bad_link(reason) }
   [note] = @site.save_tablet(id, now) else panic("all but this note was saved already")
   happening_text(:noted(note))
+}
+
+fn Player.send(edit self, id: TabletId) -> Text {
+  due = @tablet(id).due()
+  @announce(@site.call(id, due) else panic("the tablet is due"))
+}
+
+// Gives a new message the next name.
+fn Player.announce(edit self, packet: PacketId) -> Text {
+  name = "m{@messages.size + 1}"
+  @messages[name] = packet
+  "{name}: {envelope_text(Envelope.of(@site.network.in_flight[packet]))}"
+}
+
+fn Player.deliver(edit self, name: Str) -> Text {
+  packet = @messages.get(name) else fail Refusal.no_message(name)
+  receiver = Envelope.of(@site.network.in_flight[packet]).receiver()
+  @site.deliver(@site.repeat(packet), now)
+  match receiver {
+    :registrar => {
+      @site.save_registrar()
+      [answer] = @site.answer() else panic("only this request was waiting")
+      @announce(answer)
+    }
+    :tablet(id) => {
+      _ = @site.save_tablet(id, now)
+      size_text(receiver, @tablet(id).catalog.entries.size)
+    }
+  }
 }
 
 fn Player.sync(edit self, id: TabletId) -> Text {

@@ -145,3 +145,79 @@ test "sync and settle go on for as many exchanges as it takes" {
     "T1 has 1,001 entries",
   ]
 }
+
+test "messages may come late, again and out of order" {
+  script = """
+    # The first answer is late, and the first request comes again.
+    find T1 coin
+    send T1
+    deliver m1
+    find T1 bone
+    show T1
+    find T2 bead
+    sync T2
+    send T1
+    deliver m3
+    deliver m1
+    deliver m4
+    deliver m2
+    deliver m5
+    show T1
+    """
+  expect played(script, tablets: 2) == """
+    T1 saved find T1-1, coin
+    m1: T1 -> registrar: 1 note, has 0
+    m2: registrar -> T1: 1 entry after 0
+    T1 saved find T1-2, bone
+    T1 has 0 entries
+    Finds
+      ?  T1-1  coin
+      ?  T1-2  bone
+
+    T2 saved find T2-1, bead
+    T2 has 2 entries
+    m3: T1 -> registrar: 2 notes, has 0
+    m4: registrar -> T1: 3 entries after 0
+    m5: registrar -> T1: 3 entries after 0
+    T1 has 3 entries
+    T1 has 3 entries
+    T1 has 3 entries
+    T1 has 3 entries
+    Finds
+      #1  T1-1  coin
+      #2  T2-1  bead
+      #3  T1-2  bone
+
+
+    """
+}
+
+test "a message is delivered as it was sent, with no more than fits in it" {
+  script = "find T1 shard\n".repeat(1300) + """
+    send T1
+    deliver m1
+    sync T1
+    send T1
+    send T2
+    deliver m4
+    deliver m2
+    deliver m5
+    deliver m3
+    """
+  expect played(script).lines()[1300..] == [
+    "m1: T1 -> registrar: 32 notes, has 0",
+    "m2: registrar -> T1: 32 entries after 0",
+    "T1 has 1,300 entries",
+    "m3: T1 -> registrar: 0 notes, has 1300",
+    "m4: T2 -> registrar: 0 notes, has 0",
+    "m5: registrar -> T2: 256 entries after 0",
+    "T1 has 1,300 entries",
+    "T2 has 256 entries",
+    "m6: registrar -> T1: 0 entries after 1300",
+  ]
+}
+
+test "a message that hasn't been sent is refused" {
+  name = each("m2", "m0", "m01", "m99999999999999999999")
+  expect played("sync T1\nsend T1\ndeliver {name}").ends_with("line 3 refused: no message {name}\n")
+}

@@ -2,7 +2,13 @@
 import ./history { Node }
 import ./notes { Content, Line, Link, NoteId, Relation, TabletId }
 
-pub type Step = write(TabletId, Content) | sync(TabletId) | settle | show(Node)
+pub type Step =
+  | write(TabletId, Content)
+  | send(TabletId)
+  | deliver(message: Text)
+  | sync(TabletId)
+  | settle
+  | show(Node)
 
 // Why a line isn't a step.
 pub table Malformed | message: LogLine {
@@ -12,6 +18,7 @@ pub table Malformed | message: LogLine {
   not_a_tablet      | "a tablet is written like T1"
   beyond_tablets    | "the dig has no such tablet, so give more --tablets"
   not_an_id         | "a provisional number is written like T1-1"
+  not_a_message     | "a message is written like m1"
   not_a_relation    | "a link says joins, lay with or lay inside"
 }
 
@@ -29,6 +36,8 @@ pub fn parse_line(bytes: [u8], tablets: Size) -> Step? {
     }
     ["link", tablet, _, _, _, ..] =>
       :write(parse_tablet(tablet, tablets), :link(parse_link(words[2..])))
+    ["send", tablet] => :send(parse_tablet(tablet, tablets))
+    ["deliver", message] => :deliver(parse_message(message))
     ["sync", tablet] => :sync(parse_tablet(tablet, tablets))
     ["settle"] => :settle
     ["show", node] => :show(parse_node(node, tablets))
@@ -45,6 +54,12 @@ fn parse_link(words: [Str]) -> Link {
   from = note_id(words[0]) else fail Malformed.not_an_id
   to = note_id(words[words.size - 1]) else fail Malformed.not_an_id
   Link { from, relation, to }
+}
+
+// Whether it has been sent is only known in play.
+fn parse_message(word: Str) -> Text {
+  if word.strip_prefix("m")?.parse_size_clamped() is none { fail Malformed.not_a_message }
+  word
 }
 
 fn parse_node(word: Str, tablets: Size) -> Node {

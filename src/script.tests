@@ -36,6 +36,12 @@ test "a malformed line says what's wrong with it" {
     ("link T1 T1-1 joins T2", :not_an_id),
     ("link T1 T1-1 joins T2-1-1", :not_an_id),
     ("link T1 T1-1 joins T2-9223372036854775808", :not_an_id),
+    ("send registrar", :not_a_tablet),
+    ("send T4", :beyond_tablets),
+    ("deliver", :not_a_step),
+    ("deliver 1", :not_a_message),
+    ("deliver m", :not_a_message),
+    ("deliver m-1", :not_a_message),
     ("sync registrar", :not_a_tablet),
     ("sync T4", :beyond_tablets),
     ("settle T1", :not_a_step),

@@ -192,11 +192,7 @@ fn Simulation.lose(edit self, packet: PacketId, envelope: Envelope) {
 
 fn Simulation.arrive(edit self, packet: PacketId) {
   envelope = Envelope.of(@site.network.in_flight[packet])
-  node: Node = match envelope {
-    :request(_, _, _) => :registrar
-    :answer(id, _, _) => :tablet(id)
-  }
-
+  node = envelope.receiver()
   if @down.has(node) or (node is :tablet(id) and not @weather.is_in_range(id, @agenda.now)) {
     @lose(packet, envelope)
     return

@@ -33,7 +33,7 @@ pub fn node_text(node: Node) -> Text {
   }
 }
 
-fn envelope_text(envelope: Envelope) -> Text {
+pub fn envelope_text(envelope: Envelope) -> Text {
   match envelope {
     :request(id, have, notes) =>
       "T{id} -> registrar: {notes.with_noun("note", "notes")}, has {have}"
