@@ -13,11 +13,13 @@ import ./trace { envelope_text, happening_text, node_text }
 const now = 0s
 
 // Why a step can't be done.
-pub type Refusal = no_message(Text) | bad_link(notebook.Refusal)
+pub type Refusal = no_message(Text) | down(Node) | running(Node) | bad_link(notebook.Refusal)
 
 pub fn Refusal.reason(self) -> Text {
   match self {
     :no_message(name) => "no message {name}"
+    :down(node) => "{node_text(node)} is down"
+    :running(node) => "{node_text(node)} is running"
     :bad_link(:links_to_itself) => "a find can't link to itself"
     :bad_link(:no_such_find(id)) => "{id} isn't a find"
   }
@@ -40,10 +42,24 @@ fn Player.play(edit self, step: Step) -> Text {
     :write(id, content) => @write(id, content) + "\n"
     :send(id) => @send(id) + "\n"
     :deliver(name) => @deliver(name) + "\n"
+    :deliver_cut(name, surviving) => @deliver_cut(name, surviving) + "\n"
+    :crash(node) => @crash(node) + "\n"
+    :restart(node) => @restart(node) + "\n"
     :sync(id) => @sync(id) + "\n"
     :settle => @settle() + "\n"
     :show(node) => @show(node)
   }
+}
+
+fn Player.is_running(self, node: Node) -> Bool {
+  match node {
+    :registrar => @site.registrar is not none
+    :tablet(id) => @site.tablet(id) is not none
+  }
+}
+
+fn Player.refuse_if_down(self, node: Node) {
+  if not @is_running(node) { fail Refusal.down(node) }
 }
 
 fn Player.tablet(self, id: TabletId) -> read Tablet {
@@ -51,12 +67,14 @@ fn Player.tablet(self, id: TabletId) -> read Tablet {
 }
 
 fn Player.write(edit self, id: TabletId, content: Content) -> Text {
+  @refuse_if_down(:tablet(id))
   @site.write(id, content) catch reason { fail Refusal.bad_link(reason) }
   [note] = @site.save_tablet(id, now) else panic("all but this note was saved already")
   happening_text(:noted(note))
 }
 
 fn Player.send(edit self, id: TabletId) -> Text {
+  @refuse_if_down(:tablet(id))
   due = @tablet(id).due()
   @announce(@site.call(id, due) else panic("the tablet is due"))
 }
@@ -68,10 +86,17 @@ fn Player.announce(edit self, packet: PacketId) -> Text {
   "{name}: {envelope_text(Envelope.of(@site.network.in_flight[packet]))}"
 }
 
-fn Player.deliver(edit self, name: Str) -> Text {
+// Puts a message in its receiver's memory, and returns the receiver, which has yet to save it.
+fn Player.hand_over(edit self, name: Str) -> Node {
   packet = @messages.get(name) else fail Refusal.no_message(name)
   receiver = Envelope.of(@site.network.in_flight[packet]).receiver()
+  @refuse_if_down(receiver)
   @site.deliver(@site.repeat(packet), now)
+  receiver
+}
+
+fn Player.deliver(edit self, name: Str) -> Text {
+  receiver = @hand_over(name)
   match receiver {
     :registrar => {
       @site.save_registrar()
@@ -85,7 +110,39 @@ fn Player.deliver(edit self, name: Str) -> Text {
   }
 }
 
+fn Player.deliver_cut(edit self, name: Str, surviving: Size) -> Text {
+  receiver = @hand_over(name)
+  cut_power(edit @site, receiver, surviving)
+  happening_text(:crashed(receiver, was_writing: true))
+}
+
+fn Player.crash(edit self, node: Node) -> Text {
+  @refuse_if_down(node)
+  cut_power(edit @site, node, surviving: 0)
+  happening_text(:crashed(node, was_writing: false))
+}
+
+// Up to this many of the node's unsaved entries reach its disk.
+fn cut_power(edit site: Site, node: Node, surviving: Size) {
+  match node {
+    :registrar => site.crash_registrar(surviving)
+    :tablet(id) => site.crash_tablet(id, lines: 0, entries: surviving)
+  }
+}
+
+fn Player.restart(edit self, node: Node) -> Text {
+  if @is_running(node) { fail Refusal.running(node) }
+  match node {
+    :registrar => @site.restart_registrar()
+    :tablet(id) => @site.restart_tablet(id, now)
+  }
+
+  happening_text(:restarted(node))
+}
+
 fn Player.sync(edit self, id: TabletId) -> Text {
+  @refuse_if_down(:tablet(id))
+  @refuse_if_down(:registrar)
   settling.catch_up(edit @site, id, now)
   size_text(:tablet(id), @tablet(id).catalog.entries.size)
 }
@@ -96,6 +153,7 @@ fn Player.settle(edit self) -> Text {
 }
 
 fn Player.show(self, node: Node) -> Text {
+  @refuse_if_down(node)
   match node {
     :registrar => {
       registrar = @site.registrar else panic("the registrar is running")

@@ -221,3 +221,171 @@ test "a message that hasn't been sent is refused" {
   name = each("m2", "m0", "m01", "m99999999999999999999")
   expect played("sync T1\nsend T1\ndeliver {name}").ends_with("line 3 refused: no message {name}\n")
 }
+
+test "a cut keeps the first of the new entries, and a message outlives its sender" {
+  script = """
+    find T1 jar
+    find T1 seeds
+    link T1 T1-2 lay inside T1-1
+    send T1
+    deliver m1 cut 1
+    deliver m1
+    restart registrar
+    show registrar
+    find T2 lamp
+    sync T2
+    crash T1
+    deliver m1
+    deliver m2
+    restart T1
+    deliver m2 cut 2
+    restart T1
+    show T1
+    find T1 lid
+    send T1
+    deliver m2
+    show T1
+    """
+  expect played(script, tablets: 2) == """
+    T1 saved find T1-1, jar
+    T1 saved find T1-2, seeds
+    T1 saved link T1-3, T1-2 lay inside T1-1
+    m1: T1 -> registrar: 3 notes, has 0
+    registrar crashed in the middle of a write
+    line 6 refused: registrar is down
+    registrar restarted
+    registrar has 1 entry
+    Finds
+      #1  T1-1  jar
+
+    T2 saved find T2-1, lamp
+    T2 has 2 entries
+    T1 crashed
+    m2: registrar -> T1: 4 entries after 0
+    line 13 refused: T1 is down
+    T1 restarted
+    T1 crashed in the middle of a write
+    T1 restarted
+    T1 has 2 entries
+    Finds
+      #1  T1-1  jar
+      #2  T2-1  lamp
+      ?   T1-2  seeds
+
+    Links
+      T1-3:  T1-2 lay inside T1-1  PENDING, waiting for T1-2
+
+    T1 saved find T1-4, lid
+    m3: T1 -> registrar: 3 notes, has 2
+    T1 has 4 entries
+    T1 has 4 entries
+    Finds
+      #1  T1-1  jar
+      #2  T2-1  lamp
+      #3  T1-2  seeds
+      ?   T1-4  lid
+
+    Links
+      T1-3:  T1-2 lay inside T1-1  #3 lay inside #1
+
+
+    """
+}
+
+test "a step that can't be done gives the first reason that applies, and play goes on" {
+  script = """
+    find T1   blue  bead #2  
+    link T1 T1-1 joins T1-1
+
+    link T1 T1-5 lay with T1-6
+    link T1 T1-1 lay with T9-1
+    link T1 T1-1 joins T1-2
+    deliver m1
+    restart T2
+    crash registrar
+    sync T1
+    crash T1
+    crash T1
+    sync T1
+    link T1 T1-1 joins T1-1
+    find T1 nail
+    send T1
+    show T1
+    show T2
+    settle
+    find T1 nail
+    send T1
+    show T1
+    """
+  expect played(script) == """
+    T1 saved find T1-1, blue  bead #2
+    line 2 refused: a find can't link to itself
+    line 4 refused: T1-5 isn't a find
+    T1 saved link T1-2, T1-1 lay with T9-1
+    line 6 refused: T1-2 isn't a find
+    line 7 refused: no message m1
+    line 8 refused: T2 is running
+    registrar crashed
+    line 10 refused: registrar is down
+    T1 crashed
+    line 12 refused: T1 is down
+    line 13 refused: T1 is down
+    line 14 refused: T1 is down
+    line 15 refused: T1 is down
+    line 16 refused: T1 is down
+    line 17 refused: T1 is down
+    T2 has 0 entries
+    settled with 2 entries
+    T1 saved find T1-3, nail
+    m1: T1 -> registrar: 1 note, has 2
+    T1 has 2 entries
+    Finds
+      #1  T1-1  blue  bead #2
+      ?   T1-3  nail
+
+    Links
+      T1-2:  T1-1 lay with T9-1  PENDING, waiting for T9-1
+
+
+    """
+}
+
+test "a cut may keep more entries than there are, or come with nothing new" {
+  var script = "", expected = ""
+  for n in 1..=34 {
+    script.add("find T1 tessera {n}\n")
+    expected.add("T1 saved find T1-{n}, tessera {n}\n")
+  }
+
+  script.add("""
+    send T1
+    deliver m1
+    deliver m2
+    send T1
+    find T2 key
+    link T2 T1-34 lay with T2-1
+    sync T2
+    deliver m3 cut 9
+    settle
+    deliver m1 cut 0
+    restart registrar
+    send T2
+    deliver m4
+    """)
+  expect played(script, tablets: 2) == expected + """
+    m1: T1 -> registrar: 32 notes, has 0
+    m2: registrar -> T1: 32 entries after 0
+    T1 has 32 entries
+    m3: T1 -> registrar: 2 notes, has 32
+    T2 saved find T2-1, key
+    T2 saved link T2-2, T1-34 lay with T2-1
+    T2 has 34 entries
+    registrar crashed in the middle of a write
+    settled with 36 entries
+    registrar crashed in the middle of a write
+    registrar restarted
+    m4: T2 -> registrar: 0 notes, has 36
+    m5: registrar -> T2: 0 entries after 36
+
+    """
+}

@@ -6,6 +6,9 @@ pub type Step =
   | write(TabletId, Content)
   | send(TabletId)
   | deliver(message: Text)
+  | deliver_cut(message: Text, surviving: Size)
+  | crash(Node)
+  | restart(Node)
   | sync(TabletId)
   | settle
   | show(Node)
@@ -19,6 +22,7 @@ pub table Malformed | message: LogLine {
   beyond_tablets    | "the dig has no such tablet, so give more --tablets"
   not_an_id         | "a provisional number is written like T1-1"
   not_a_message     | "a message is written like m1"
+  not_a_count       | "a cut needs a count of 0 or more"
   not_a_relation    | "a link says joins, lay with or lay inside"
 }
 
@@ -38,6 +42,13 @@ pub fn parse_line(bytes: [u8], tablets: Size) -> Step? {
       :write(parse_tablet(tablet, tablets), :link(parse_link(words[2..])))
     ["send", tablet] => :send(parse_tablet(tablet, tablets))
     ["deliver", message] => :deliver(parse_message(message))
+    ["deliver", message, "cut", count] => {
+      // A count that's too large for a Size is still just more than there are.
+      surviving = count.parse_size_clamped() else fail Malformed.not_a_count
+      :deliver_cut(parse_message(message), surviving)
+    }
+    ["crash", node] => :crash(parse_node(node, tablets))
+    ["restart", node] => :restart(parse_node(node, tablets))
     ["sync", tablet] => :sync(parse_tablet(tablet, tablets))
     ["settle"] => :settle
     ["show", node] => :show(parse_node(node, tablets))

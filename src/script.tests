@@ -19,6 +19,11 @@ test "any number of spaces separate words" {
     == :write(1, :link(Link { from: id(1, 1), relation: :lay_with, to: id(9, 10) }))
 }
 
+test "a cut may keep any number of entries" {
+  expect parse_line("deliver m1 cut 0", 1) == :deliver_cut("m1", 0)
+  expect parse_line("deliver m1 cut 99999999999999999999", 1) == :deliver_cut("m1", 1 << 56)
+}
+
 test "a malformed line says what's wrong with it" {
   cases: List<(Text, Malformed)> = [
     ("dig T1", :not_a_step),
@@ -42,6 +47,13 @@ test "a malformed line says what's wrong with it" {
     ("deliver 1", :not_a_message),
     ("deliver m", :not_a_message),
     ("deliver m-1", :not_a_message),
+    ("deliver m1 cut", :not_a_step),
+    ("deliver m1 at 1", :not_a_step),
+    ("deliver m1 cut -1", :not_a_count),
+    ("deliver T1 cut 1", :not_a_message),
+    ("crash T4", :beyond_tablets),
+    ("restart T4", :beyond_tablets),
+    ("restart m1", :not_a_tablet),
     ("sync registrar", :not_a_tablet),
     ("sync T4", :beyond_tablets),
     ("settle T1", :not_a_step),
