@@ -1,3 +1,6 @@
+import random { Rng }
+import ./model { Model, Refused, node_name }
+import ./notes { Relation }
 import ./script { parse_line }
 
 // What the script prints.
@@ -388,4 +391,60 @@ test "a cut may keep more entries than there are, or come with nothing new" {
     m5: registrar -> T2: 0 entries after 36
 
     """
+}
+
+// A player and the model, which are given the same steps and have to print the same.
+data Pair { player: Player = Player.new(3), model: Model = Model.new(), line: Int = 0 }
+
+fn Pair.check(edit self, text: Str, in_model: fn(edit Model) -> Text fails Refused) {
+  @line += 1
+  expected = in_model(edit @model) catch refused { "line {@line} refused: {refused.reason}\n" }
+  step = parse_line(text, 3) else panic("it's a step")
+  expect (text, @player.play_line(@line, step)) == (text, expected)
+}
+
+fn Pair.check_any_step(edit self, edit rng: Rng) {
+  (tablet, node) = (rng.between(1, 3), rng.between(0, 3))
+
+  // A message is as often a recent one, or the next to be sent, as it's any at all.
+  next = @model.letters.size + 1
+  message = rng.between(if rng.below(2) == 0 { 1 } else { max(next - 2, 1) }, next)
+  match rng.below(40) {
+    0..=5 => @check("find T{tablet} shard {node}", model => model.find(tablet, "shard {node}"))
+    6..=9 => {
+      (from, to) = (any_id(edit rng), any_id(edit rng))
+      words = Relation.all[rng.below(3)].words
+      @check("link T{tablet} {from} {words} {to}", model => model.link(tablet, from, words, to))
+    }
+    10..=14 => @check("send T{tablet}", model => model.send(tablet))
+    15..=22 => @check("deliver m{message}", model => model.deliver(message, none))
+    23..=26 => {
+      cut = [0, 1, 2, 3, 31, 300][rng.below(6)]
+      @check("deliver m{message} cut {cut}", model => model.deliver(message, cut))
+    }
+    27 => @check("crash {node_name(node)}", model => model.crash(node))
+    28..=35 => @check("restart {node_name(node)}", model => model.restart(node))
+    36 => @check("sync T{tablet}", model => model.sync(tablet))
+    37 if rng.below(4) == 0 => @check("settle", model => model.settle())
+    else => @check("show {node_name(node)}", model => model.show(node))
+  }
+}
+
+// T4 is outside the dig.
+fn any_id(edit rng: Rng) -> Text { "T{rng.between(1, 4)}-{rng.between(1, 4)}" }
+
+test "any script prints what a plain model does" {
+  set_time_limit(120s)
+  for seed in 0..200 {
+    var rng = random.new(seed), pair = Pair {}
+
+    // Some digs begin with more notes than fit in a request, or in an answer.
+    backlog = if seed % 10 == 0 { 270 } else if seed % 10 == 1 { 40 } else { 0 }
+    for _ in 0..backlog { pair.check("find T2 bead", model => model.find(2, "bead")) }
+    for _ in 0..200 { pair.check_any_step(edit rng) }
+    pair.check("settle", model => model.settle())
+    for node in 0..=3 {
+      pair.check("show {node_name(node)}", model => model.show(node))
+    }
+  }
 }

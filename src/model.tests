@@ -1,0 +1,152 @@
+// A slow, plain dig, written from the rules for scripts. It shares no code with the program. A node
+// is a number, which is 0 for the registrar, and its catalog is a count of the one list of entries.
+import unicode
+
+// A find has a label, and a link has its relation's words and two ends.
+data Jotting { id: Text, words: Text, ends: List<Text> = [] }
+
+type Letter =
+  | request(tablet: Int, has: Int, notes: List<Jotting>)
+  | answer(tablet: Int, after: Int, entries: Int)
+
+pub data Refused { reason: Text }
+
+pub type Model {
+  entries: List<Jotting> = [],
+  has: List<Int> = [0, 0, 0, 0],
+  notebooks: List<List<Jotting>> = [[], [], [], []],
+  down: Set<Int> = Set(),
+  pub readonly letters: List<Letter> = [],
+}
+
+pub fn Model.new() -> Model { Model {} }
+
+pub fn node_name(node: Int) -> Text {
+  if node == 0 { "registrar" } else { "T{node}" }
+}
+
+fn count_text(count: Int) -> Text { count.with_noun("entry", "entries") }
+
+fn Model.need(self, node: Int) {
+  if @down.has(node) { fail Refused { reason: "{node_name(node)} is down" } }
+}
+
+fn Model.size(self, node: Int) -> Text { "{node_name(node)} has {count_text(@has[node])}\n" }
+
+fn Model.lacking(self, node: Int) -> List<Jotting> {
+  held = Set.of(@entries[..@has[node]].map(entry => entry.id))
+  @notebooks[node].filter(note => not held.has(note.id))
+}
+
+pub fn Model.find(edit self, tablet: Int, label: Str) -> Text {
+  @need(tablet)
+  id = "T{tablet}-{@notebooks[tablet].size + 1}"
+  @notebooks[tablet].push(Jotting { id, words: label })
+  "T{tablet} saved find {id}, {label}\n"
+}
+
+pub fn Model.link(edit self, tablet: Int, from: Text, words: Str, to: Text) -> Text {
+  @need(tablet)
+  if from == to { fail Refused { reason: "a find can't link to itself" } }
+  for end in [from, to] {
+    is_find = @notebooks[tablet].any(note => note.id == end and note.ends.is_empty())
+    if end.starts_with("T{tablet}-") and not is_find {
+      fail Refused { reason: "{end} isn't a find" }
+    }
+  }
+
+  id = "T{tablet}-{@notebooks[tablet].size + 1}"
+  @notebooks[tablet].push(Jotting { id, words, ends: [from, to] })
+  "T{tablet} saved link {id}, {from} {words} {to}\n"
+}
+
+pub fn Model.send(edit self, tablet: Int) -> Text {
+  @need(tablet)
+  notes = copy @lacking(tablet).first_items(32)
+  @letters.push(:request(tablet, @has[tablet], notes))
+  "m{@letters.size}: T{tablet} -> registrar: {notes.size.with_noun("note", "notes")}, "
+    + "has {@has[tablet]}\n"
+}
+
+fn Model.enter(edit self, notes: [Jotting], most: Int?) {
+  fresh = notes.filter(note => not @entries.has(note))
+  @entries.extend(fresh.first_items(most else fresh.size))
+  @has[0] = @entries.size
+}
+
+pub fn Model.deliver(edit self, number: Int, cut: Int?) -> Text {
+  if number > @letters.size { fail Refused { reason: "no message m{number}" } }
+  match copy @letters[number - 1] {
+    :request(tablet, has, notes) => {
+      @need(0)
+      @enter(notes, cut)
+      if cut is not none { return @cut(0) }
+      entries = min(@entries.size - has, 256)
+      @letters.push(:answer(tablet, has, entries))
+      "m{@letters.size}: registrar -> T{tablet}: {count_text(entries)} after {has}\n"
+    }
+    :answer(tablet, after, entries) => {
+      @need(tablet)
+      fresh = max(after + entries - @has[tablet], 0)
+      @has[tablet] += min(fresh, cut else fresh)
+      if cut is not none { @cut(tablet) } else { @size(tablet) }
+    }
+  }
+}
+
+fn Model.cut(edit self, node: Int) -> Text {
+  @down.add(node)
+  "{node_name(node)} crashed in the middle of a write\n"
+}
+
+pub fn Model.crash(edit self, node: Int) -> Text {
+  @need(node)
+  @down.add(node)
+  "{node_name(node)} crashed\n"
+}
+
+pub fn Model.restart(edit self, node: Int) -> Text {
+  if not @down.has(node) { fail Refused { reason: "{node_name(node)} is running" } }
+  @down.swap_remove(node)
+  "{node_name(node)} restarted\n"
+}
+
+pub fn Model.sync(edit self, tablet: Int) -> Text {
+  @need(tablet)
+  @need(0)
+  @enter(@lacking(tablet), none)
+  @has[tablet] = @entries.size
+  @size(tablet)
+}
+
+pub fn Model.settle(edit self) -> Text {
+  @down = Set()
+  for tablet in [1, 2, 3, 1, 2, 3] { _ = @sync(tablet) }
+  "settled with {count_text(@entries.size)}\n"
+}
+
+pub fn Model.show(self, node: Int) -> Text {
+  @need(node)
+  var numbers = Map<Text, Text>(), finds = List<List<Text>>(), links = List<List<Text>>()
+  for entry in @entries[..@has[node]] {
+    if entry.ends.is_empty() { numbers[entry.id] = "#{numbers.size + 1}" }
+  }
+
+  for note in @entries[..@has[node]] + @lacking(node) {
+    if note.ends is [from, to] {
+      status = match note.ends.first_where(end => not numbers.has(end)) {
+        some(missing) => "PENDING, waiting for {missing}"
+        none => "{numbers[from]} {note.words} {numbers[to]}"
+      }
+
+      links.push(["", "{note.id}:", "{from} {note.words} {to}", status])
+    } else {
+      finds.push(["", numbers.get(note.id) else "?", note.id, note.words])
+    }
+  }
+
+  var text = @size(node)
+  if not finds.is_empty() { text.add("Finds\n{unicode.format_table(finds, [])}\n") }
+  if not links.is_empty() { text.add("Links\n{unicode.format_table(links, [])}\n") }
+  text
+}
