@@ -68,6 +68,28 @@ pub fn Catalog.restore(saved: [Entry]) -> Catalog {
   catalog
 }
 
+// The catalog as it was when it had this many entries. It only takes time for those that it drops.
+pub fn Catalog.rewound(take self, size: Size) -> Catalog {
+  require size <= @entries.size
+
+  claim result.entries == (old @entries)[..size]
+
+  var catalog = self
+  while catalog.entries.size > size { catalog = catalog.without_last() }
+  catalog
+}
+
+fn Catalog.without_last(take self) -> Catalog {
+  require @entries.size > 0
+
+  claim result.entries == (old @entries)[..(old @entries).size - 1]
+
+  last = @entries.pop() else panic("there's an entry")
+  @positions.swap_remove(last.note.id)
+  if last.number is some(number) { @finds = number - 1 }
+  self
+}
+
 pub fn Catalog.has(self, id: NoteId) -> Bool {
   claim result == any entry in @entries { entry.note.id == id }
 

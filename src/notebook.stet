@@ -40,6 +40,15 @@ pub fn Notebook.open(tablet: TabletId, disk: [Content]) -> Notebook {
   Notebook { tablet, lines: disk, saved: disk.size }
 }
 
+// Opens the notebook again, from a disk that has this many of its lines.
+pub fn Notebook.reopened(take self, saved: Size) -> Notebook {
+  require saved <= @lines.size
+
+  @lines.truncate(saved)
+  @saved = saved
+  self
+}
+
 pub fn Notebook.write(edit self, take content: Content) {
   claim @lines == if succeeds { old @lines + [old content] } else { old @lines }
   claim succeeds == is_acceptable(old content, @tablet, @lines[..@saved])

@@ -26,6 +26,16 @@ pub fn Registrar.start(disk: [Entry]) -> Registrar {
   Registrar { catalog: Catalog.restore(disk), saved: disk.size }
 }
 
+// A quick way to `start` from the disk that this registrar left when it crashed. It doesn't read
+// again what it already holds.
+pub fn Registrar.restarted(take self, disk: [Entry]) -> Registrar {
+  proved require disk.is_prefix_of(@catalog.entries)
+
+  claim result.catalog.entries == disk and result.saved == disk.size and result.waiting.is_empty()
+
+  Registrar { catalog: @catalog.rewound(disk.size), saved: disk.size }
+}
+
 pub fn Registrar.receive(edit self, request: Request) {
   claim fails == (request.have > @saved)
   claim @saved == old @saved and (old @catalog.entries).is_prefix_of(@catalog.entries)

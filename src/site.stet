@@ -5,7 +5,7 @@ import ./messages { Answer, Request, is_excerpt }
 import ./notebook { is_acceptable, is_written }
 import ./notes { Content, Note, NoteId, TabletId }
 import ./registrar { Registrar, Waiter, is_next_page }
-import ./tablet { Files, Tablet, is_next_request, news }
+import ./tablet { Files, Tablet, holds, is_next_request, news }
 
 pub type Message = request(Request) | answer(Answer)
 pub type PacketId = distinct Int
@@ -25,12 +25,14 @@ fn Network.send(edit self, take message: Message) -> PacketId {
   PacketId(@sent)
 }
 
-// A tablet's disk, and its memory, which is none while it's down.
-pub data Station { disk: Files, running: Tablet? }
+// A tablet's disk, and its memory, which is none while it's down. What it held when it `crashed` is
+// only kept so that a restart needn't take as long as the disk is large.
+pub data Station { disk: Files, running: Tablet?, crashed: Tablet? = none }
 
 pub type Site {
   pub readonly ledger: List<Entry>,  // the registrar's disk
   pub readonly registrar: Registrar?,
+  crashed_registrar: Registrar? = none,  // as in a Station
   pub readonly stations: Map<TabletId, Station>,
   pub readonly network: Network = Network {},
 }
@@ -67,6 +69,16 @@ pub type Site {
       tablet.notebook.tablet == id
         and tablet.notebook.lines[..tablet.notebook.saved] == station.disk.lines
         and tablet.catalog.entries[..tablet.saved_entries] == station.disk.entries
+    }
+  }
+
+  // A node that's down held all that's on its disk when it crashed.
+  claim if @registrar is none and @crashed_registrar is some(registrar) {
+    @ledger.is_prefix_of(registrar.catalog.entries)
+  }
+  claim every id, station in @stations {
+    if station.running is none and station.crashed is some(tablet) {
+      tablet.notebook.tablet == id and holds(tablet, station.disk)
     }
   }
 
@@ -279,6 +291,7 @@ pub fn Site.save_tablet(edit self, id: TabletId, now: Duration) -> List<Note> {
 pub fn Site.crash_registrar(edit self, entries: Size) {
   registrar = @registrar.take() else return
   @ledger.extend(registrar.unsaved().first_items(entries))
+  @crashed_registrar = registrar
 }
 
 // A tablet loses its memory. Up to this much of what it was saving reaches each of its files.
@@ -288,12 +301,18 @@ pub fn Site.crash_tablet(edit self, id: TabletId, lines: Size, entries: Size) {
   unsaved = tablet.unsaved()
   station.disk.lines.extend(unsaved.lines.first_items(lines))
   station.disk.entries.extend(unsaved.entries.first_items(entries))
+  station.crashed = tablet
 }
 
 pub fn Site.restart_registrar(edit self) {
   claim @registrar is not none
 
   if @registrar is not none { return }
+  if @crashed_registrar.take() is some(registrar) {
+    @registrar = registrar.restarted(@ledger)
+    return
+  }
+
   @registrar = Registrar.start(@ledger) catch _ {
     prove false  // Whatever a crash leaves on the disk can be read back.
     never
@@ -307,6 +326,11 @@ pub fn Site.restart_tablet(edit self, id: TabletId, now: Duration) {
 
   edit station = @stations[id]
   if station.running is not none { return }
+  if station.crashed.take() is some(tablet) {
+    station.running = tablet.restarted(station.disk, now)
+    return
+  }
+
   station.running = Tablet.start(id, station.disk, now) catch _ {
     prove false  // Whatever a crash leaves on the disk can be read back.
     never

@@ -122,6 +122,7 @@ fn Dig.step(edit self, step: Step, label: Str) {
     :crash(tablet, lines, entries) => {
       @site.crash_tablet(tablet, lines, entries)
       @site.restart_tablet(tablet, @now)
+      expect @site.tablet(tablet) == Tablet.start(tablet, @site.stations[tablet].disk, @now)
     }
     :save_registrar => {
       @site.save_registrar()
@@ -130,6 +131,7 @@ fn Dig.step(edit self, step: Step, label: Str) {
     :crash_registrar(entries) => {
       @site.crash_registrar(entries)
       @site.restart_registrar()
+      expect @site.registrar == Registrar.start(@site.ledger)
     }
     :deliver(choice) => if @packet(choice) is some(packet) { @site.deliver(packet, @now) }
     :repeat(choice) => if @packet(choice) is some(packet) { _ = @site.repeat(packet) }

@@ -47,6 +47,39 @@ pub fn Tablet.start(id: TabletId, disk: Files, now: Duration) -> Tablet {
   }
 }
 
+// All that's on the disk is in the tablet's memory too.
+pub spec fn holds(tablet: Tablet, disk: Files) -> Bool {
+  disk.lines.is_prefix_of(tablet.notebook.lines)
+    and disk.entries.is_prefix_of(tablet.catalog.entries)
+}
+
+// A quick way to `start` from the disk that this tablet left when it crashed. It doesn't read again
+// what it already holds.
+pub fn Tablet.restarted(take self, disk: Files, now: Duration) -> Tablet {
+  proved require holds(self, disk)
+
+  claim result.notebook == Notebook.open(old @notebook.tablet, disk.lines)
+  claim result.catalog.entries == disk.entries and result.saved_entries == disk.entries.size
+  claim result.due() == now and result.last_call() == now
+
+  // A note whose entry was lost has to be uploaded again.
+  var known = min(@confirmed, disk.lines.size)
+  for lost in @catalog.entries[disk.entries.size..] {
+    if lost.note.id.tablet == @notebook.tablet { known = min(known, lost.note.id.line - 1) }
+  }
+
+  notebook = @notebook.reopened(disk.lines.size)
+  catalog = @catalog.rewound(disk.entries.size)
+  confirmed = count_confirmed(notebook, catalog, known)
+  Tablet {
+    notebook,
+    catalog,
+    saved_entries: disk.entries.size,
+    confirmed,
+    schedule: Schedule.new(now),
+  }
+}
+
 pub fn Tablet.write(edit self, content: Content) {
   claim @due() == (old self).due() and @last_call() == (old self).last_call()
 

@@ -95,3 +95,16 @@ test "a link to another tablet's find is pending until that find is learned" {
   tablet.receive(page(2, [find(2, 1)]), 0s)
   expect links.status(tablet.catalog, link) == :resolved(1, 3)
 }
+
+test "a quick restart gives just the tablet that starting from the disk does" {
+  var tablet = tablet_with(3)
+  tablet.write(:find("unsaved"))
+  _ = tablet.next_request(0s)
+  tablet.receive(page(0, [find(1, 1), find(2, 1), find(1, 3), find(1, 2)]), 1s)
+  disk = Files {
+    lines: tablet.notebook.lines[..each(3..=4)],
+    entries: tablet.catalog.entries[..each(0..=4)],
+  }
+
+  expect tablet.restarted(disk, 9s) == Tablet.start(1, disk, 9s)
+}

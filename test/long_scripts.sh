@@ -1,0 +1,39 @@
+#!/bin/sh
+# Plays scripts of about 100,000 steps through the built program, $PROGRAM. Each takes a second or
+# two, and would take minutes if a step's time grew with the size of the dig.
+set -eu
+
+# Prints some lines over and over, until there are this many.
+steps() { yes "$2" | head -n "$1"; }
+
+# Plays standard input, and checks the last line that it prints.
+play() {
+  cat > dig.txt
+  timeout 60 "$PROGRAM" --script dig.txt > out
+  test "$(grep -c refused out)" = 0
+  test "$(tail -n 1 out)" = "$1"
+}
+
+steps 100000 'find T3 shard
+settle' | play 'settled with 50,000 entries'
+
+for node in registrar T1; do
+  {
+    steps 50000 'find T1 shard'
+    echo settle
+    steps 50000 "crash $node
+restart $node"
+    echo settle
+  } | play 'settled with 50,000 entries'
+done
+
+# Each cut loses a whole page, which has the tablet's own note in it.
+{
+  steps 30000 'find T2 shard'
+  printf 'sync T2\nfind T2 coin\nsend T2\ndeliver m1\n'
+  steps 300 'find T1 shard'
+  printf 'sync T1\ndeliver m1\n'
+  steps 70000 'deliver m3 cut 0
+restart T2'
+  echo 'deliver m3'
+} | play 'T2 has 30,256 entries'
