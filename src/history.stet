@@ -24,13 +24,6 @@ pub fn Envelope.tablet(self) -> TabletId {
   }
 }
 
-pub fn Envelope.receiver(self) -> Node {
-  match self {
-    :request(_, _, _) => :registrar
-    :answer(id, _, _) => :tablet(id)
-  }
-}
-
 pub type Happening =
   | noted(Note)
   | numbered(NoteId, Number)

@@ -17,3 +17,33 @@ pub spec fn is_excerpt(answer: Answer, entries: [Entry]) -> Bool {
   answer.start + answer.entries.size <= entries.size
     and every i, entry in answer.entries { entries[answer.start + i] == entry }
 }
+
+// An answer without its entries. The catalog keeps those for good, so this is all that it takes to
+// remember one.
+pub data Stub { tablet: TabletId, start: Size, size: Size, has_more: Bool }
+
+pub fn Answer.stub(self) -> Stub {
+  Stub { tablet: @tablet, start: @start, size: @entries.size, has_more: @has_more }
+}
+
+pub fn Stub.fits(self, entries: [Entry]) -> Bool { @start + @size <= entries.size }
+
+pub fn Stub.answer(self, entries: [Entry]) -> Answer {
+  require @fits(entries)
+
+  claim is_excerpt(result, entries)
+
+  Answer {
+    tablet: @tablet,
+    start: @start,
+    entries: entries[@start..@start + @size],
+    has_more: @has_more,
+  }
+}
+
+// A stub gives back the answer just as it was sent, however the catalog has grown since.
+pub proof fn stub_restores(answer: Answer, earlier: [Entry], later: [Entry]) {
+  require is_excerpt(answer, earlier), earlier.is_prefix_of(later)
+
+  claim answer.stub().answer(later) == answer
+}

@@ -1,6 +1,7 @@
 // In settling.stet, nothing else happens during an exchange. On a real site exchanges overlap, and
 // old messages still turn up. This shows that none of that can swallow a call. The command doesn't
 // run it.
+import ./messages { Stub }
 import ./notes { Content, TabletId }
 import ./registrar { Waiter }
 import ./settling { call_when_due, earns_news, is_ready }
@@ -14,6 +15,7 @@ pub type Step =
   | save_registrar
   | answer
   | repeat(PacketId)
+  | repeat_answer(Stub)
   | deliver(PacketId)
 
 spec fn is_for(message: Message, id: TabletId) -> Bool {
@@ -65,7 +67,8 @@ spec fn is_served(site: Site, id: TabletId, have: Size) -> Bool {
     and (entries_held(site, id) > have or is_in_flight(site, id, have) or is_queued(site, id, have))
 }
 
-// A step that names a tablet that's down, or a packet that isn't in flight, does nothing.
+// A step that names a tablet that's down, a packet that isn't in flight or entries that the ledger
+// lacks does nothing.
 fn take_step(edit site: Site, step: Step, now: Duration) {
   claim every id: TabletId {
     every have: Size {
@@ -82,6 +85,7 @@ fn take_step(edit site: Site, step: Step, now: Duration) {
     :save_registrar => site.save_registrar()
     :answer => _ = site.answer()
     :repeat(packet) => if site.network.in_flight.has(packet) { _ = site.repeat(packet) }
+    :repeat_answer(stub) => if stub.fits(site.ledger) { _ = site.repeat_answer(stub) }
     :deliver(packet) => if site.network.in_flight.has(packet) { site.deliver(packet, now) }
   }
 }

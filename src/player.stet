@@ -1,5 +1,6 @@
 // Plays a script's steps on a site, with no clock and no chance.
 import ./history { Envelope, Node }
+import ./messages { Stub }
 import ./notebook
 import ./notes { Content, TabletId }
 import ./report { catalog_text }
@@ -25,10 +26,11 @@ pub fn Refusal.reason(self) -> Text {
   }
 }
 
-pub type Player {
-  site: Site,
-  messages: Map<Text, PacketId> = Map(),  // These stay in flight, and only copies are delivered.
-}
+// A message that may be delivered again. A request stays in flight, and copies of it are delivered.
+// Keeping every answer whole as well could take gigabytes.
+type Sent = request(PacketId) | answer(Stub)
+
+pub type Player { site: Site, messages: Map<Text, Sent> = Map() }
 
 pub fn Player.new(tablets: Size) -> Player { Player { site: Site.new(tablets) } }
 
@@ -82,16 +84,28 @@ fn Player.send(edit self, id: TabletId) -> Text {
 // Gives a new message the next name.
 fn Player.announce(edit self, packet: PacketId) -> Text {
   name = "m{@messages.size + 1}"
-  @messages[name] = packet
-  "{name}: {envelope_text(Envelope.of(@site.network.in_flight[packet]))}"
+  envelope = Envelope.of(@site.network.in_flight[packet])
+  if @site.network.in_flight[packet] is :answer(answer) {
+    @messages[name] = :answer(answer.stub())
+    @site.lose(packet)
+  } else {
+    @messages[name] = :request(packet)
+  }
+
+  "{name}: {envelope_text(envelope)}"
 }
 
 // Puts a message in its receiver's memory, and returns the receiver, which has yet to save it.
 fn Player.hand_over(edit self, name: Str) -> Node {
-  packet = @messages.get(name) else fail Refusal.no_message(name)
-  receiver = Envelope.of(@site.network.in_flight[packet]).receiver()
+  sent = @messages.get(name) else fail Refusal.no_message(name)
+  receiver: Node = if sent is :answer(stub) { :tablet(stub.tablet) } else { :registrar }
   @refuse_if_down(receiver)
-  @site.deliver(@site.repeat(packet), now)
+  packet = match sent {
+    :request(request) => @site.repeat(request)
+    :answer(stub) => @site.repeat_answer(stub)
+  }
+
+  @site.deliver(packet, now)
   receiver
 }
 

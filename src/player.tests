@@ -448,3 +448,10 @@ test "any script prints what a plain model does" {
     }
   }
 }
+
+test "no answer is kept whole" {
+  var player = Player.new(1)
+  steps: List<Step> = [:send(1), :deliver("m1"), :deliver("m1"), :deliver("m2"), :sync(1)]
+  for step in steps { _ = player.play(step) }
+  expect player.messages.size == 3 and player.site.network.in_flight.size == 1
+}

@@ -192,7 +192,11 @@ fn Simulation.lose(edit self, packet: PacketId, envelope: Envelope) {
 
 fn Simulation.arrive(edit self, packet: PacketId) {
   envelope = Envelope.of(@site.network.in_flight[packet])
-  node = envelope.receiver()
+  node: Node = match envelope {
+    :request(_, _, _) => :registrar
+    :answer(id, _, _) => :tablet(id)
+  }
+
   if @down.has(node) or (node is :tablet(id) and not @weather.is_in_range(id, @agenda.now)) {
     @lose(packet, envelope)
     return

@@ -1,7 +1,7 @@
 // A whole dig: the nodes, their disks and the messages in flight. Each method is one thing that can
 // happen. Nothing here says when or in what order, which is up to a simulation or a test.
 import ./catalog { Entry, is_sound }
-import ./messages { Answer, Request, is_excerpt }
+import ./messages { Answer, Request, Stub, is_excerpt }
 import ./notebook { is_acceptable, is_written }
 import ./notes { Content, Note, NoteId, TabletId }
 import ./registrar { Registrar, Waiter, is_next_page }
@@ -197,6 +197,16 @@ pub fn Site.lose(edit self, packet: PacketId) { @network.in_flight.swap_remove(p
 
 pub fn Site.repeat(edit self, packet: PacketId) -> PacketId {
   @network.send(@network.in_flight[packet])
+}
+
+// An answer that's no longer in flight turns up again.
+pub fn Site.repeat_answer(edit self, stub: Stub) -> PacketId {
+  require stub.fits(@ledger)
+
+  claim @network.in_flight.get(result) == :answer(stub.answer(@ledger))
+  claim keeps_packets(old @network, @network)
+
+  @network.send(:answer(stub.answer(@ledger)))
 }
 
 // A message that reaches a node while it's down is lost.

@@ -37,3 +37,18 @@ done
 restart T2'
   echo 'deliver m3'
 } | play 'T2 has 30,256 entries'
+
+# Every answer is full, and any of them may yet be delivered.
+{
+  steps 300 'find T1 shard'
+  printf 'send T2\nsync T1\n'
+  steps 100000 'deliver m1'
+  echo 'deliver m100001'
+} | play 'T2 has 256 entries'
+
+# Every request is full too.
+{
+  steps 40 'find T1 shard'
+  steps 100000 'send T1'
+  echo 'deliver m1'
+} | play 'm100001: registrar -> T1: 32 entries after 0'
