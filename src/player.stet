@@ -6,7 +6,7 @@ import ./notes { Content, TabletId }
 import ./report { catalog_text }
 import ./script { Step }
 import ./settling
-import ./site { PacketId, Site }
+import ./site { PacketId, Site, is_idle, keeps_saved }
 import ./tablet { Tablet }
 import ./trace { envelope_text, happening_text, node_text }
 
@@ -30,7 +30,24 @@ pub fn Refusal.reason(self) -> Text {
 // Keeping every answer whole as well could take gigabytes.
 type Sent = request(PacketId) | answer(Stub)
 
+fn Sent.receiver(self) -> Node {
+  match self {
+    :request(_) => :registrar
+    :answer(stub) => :tablet(stub.tablet)
+  }
+}
+
 pub type Player { site: Site, messages: Map<Text, Sent> = Map() }
+  // Each step saves what it changes, so all that a node can show is on its disk.
+  claim every _, station in @site.stations { station.running is none or is_idle(station) }
+  claim settling.is_registrar_saved(@site)
+
+  claim every _, sent in @messages {
+    if sent is :request(packet) { @site.network.in_flight.get(packet) is some(:request(_)) }
+  }
+
+  // No step changes or loses a saved assignment or note.
+  claim every method { keeps_saved(old @site, @site) }
 
 pub fn Player.new(tablets: Size) -> Player { Player { site: Site.new(tablets) } }
 
@@ -39,7 +56,26 @@ pub fn Player.play_line(edit self, line: Int, step: Step) -> Text {
   @play(step) catch refusal { "line {line} refused: {refusal.reason()}\n" }
 }
 
+// The step hands this tablet an answer, or has it fetch one.
+spec fn Player.reaches(self, step: Step, id: TabletId) -> Bool {
+  match step {
+    :deliver(name) | :deliver_cut(name, _) =>
+      @messages.get(name) is some(:answer(stub)) and stub.tablet == id
+    :sync(synced) => synced == id
+    :settle => true
+    else => false
+  }
+}
+
 fn Player.play(edit self, step: Step) -> Text {
+  // A step that's refused, or a `show`, changes nothing.
+  claim if fails or step is :show(_) { identical(self, old self) }
+
+  // A tablet's catalog only grows when an answer reaches it.
+  claim every id, before in old @site.stations {
+    (old self).reaches(step, id) or @site.stations[id].disk.entries == before.disk.entries
+  }
+
   match step {
     :write(id, content) => @write(id, content) + "\n"
     :send(id) => @send(id) + "\n"
@@ -95,23 +131,27 @@ fn Player.announce(edit self, packet: PacketId) -> Text {
   "{name}: {envelope_text(envelope)}"
 }
 
-// Puts a message in its receiver's memory, and returns the receiver, which has yet to save it.
-fn Player.hand_over(edit self, name: Str) -> Node {
+// Finds a message whose receiver is there to take it.
+fn Player.deliverable(self, name: Str) -> Sent {
   sent = @messages.get(name) else fail Refusal.no_message(name)
-  receiver: Node = if sent is :answer(stub) { :tablet(stub.tablet) } else { :registrar }
-  @refuse_if_down(receiver)
+  @refuse_if_down(sent.receiver())
+  sent
+}
+
+// Puts a message in its receiver's memory, which has yet to save it.
+fn hand_over(edit site: Site, sent: Sent) {
   packet = match sent {
-    :request(request) => @site.repeat(request)
-    :answer(stub) => @site.repeat_answer(stub)
+    :request(request) => site.repeat(request)
+    :answer(stub) => site.repeat_answer(stub)
   }
 
-  @site.deliver(packet, now)
-  receiver
+  site.deliver(packet, now)
 }
 
 fn Player.deliver(edit self, name: Str) -> Text {
-  receiver = @hand_over(name)
-  match receiver {
+  sent = @deliverable(name)
+  hand_over(edit @site, sent)
+  match sent.receiver() {
     :registrar => {
       @site.save_registrar()
       [answer] = @site.answer() else panic("only this request was waiting")
@@ -119,15 +159,16 @@ fn Player.deliver(edit self, name: Str) -> Text {
     }
     :tablet(id) => {
       _ = @site.save_tablet(id, now)
-      size_text(receiver, @tablet(id).catalog.entries.size)
+      size_text(:tablet(id), @tablet(id).catalog.entries.size)
     }
   }
 }
 
 fn Player.deliver_cut(edit self, name: Str, surviving: Size) -> Text {
-  receiver = @hand_over(name)
-  cut_power(edit @site, receiver, surviving)
-  happening_text(:crashed(receiver, was_writing: true))
+  sent = @deliverable(name)
+  hand_over(edit @site, sent)
+  cut_power(edit @site, sent.receiver(), surviving)
+  happening_text(:crashed(sent.receiver(), was_writing: true))
 }
 
 fn Player.crash(edit self, node: Node) -> Text {

@@ -1,16 +1,23 @@
 // Why the tablets get in sync once the network settles. This plays out a calm network on a site,
 // so that its claims can say where that leads from any state at all. A script's `sync` and `settle`
 // run it, and a random run doesn't.
-import ./catalog { Entry }
+import ./catalog { Entry, is_sound }
 import ./messages { Request }
 import ./notes { TabletId }
 import ./site {
   Network, PacketId, Site, Station, changes_only, has_learned, is_entered, is_idle, is_level,
+  keeps_packets, keeps_saved,
 }
+import ./tablet { news }
 
 // The tablet and the registrar are running, and the tablet has nothing left to save.
 pub spec fn is_ready(site: Site, id: TabletId) -> Bool {
   site.registrar is not none and site.stations.get(id) is some(station) and is_idle(station)
+}
+
+// The registrar is down, or has nothing left to save.
+pub spec fn is_registrar_saved(site: Site) -> Bool {
+  if site.registrar is some(registrar) { registrar.catalog.entries == site.ledger }
 }
 
 // The answer to this request can't be empty: the ledger has news already, or the request brings it.
@@ -26,6 +33,8 @@ pub fn call_when_due(edit site: Site, id: TabletId) -> PacketId {
 
   claim changes_only(id, (old site).stations, site.stations)
   claim has_learned((old site).stations[id], site.stations[id], [])
+  claim keeps_packets((old site).network, site.network)
+    and not (old site).network.in_flight.has(result)
   claim site.network.in_flight.get(result) is some(:request(request))
     and request.tablet == id
     and request.have == site.stations[id].disk.entries.size
@@ -58,7 +67,8 @@ pub fn exchange(edit site: Site, id: TabletId, now: Duration) {
   claim never panics except [Network.send]  // Its count of packets could pass 2^63.
   claim is_ready(site, id) and changes_only(id, (old site).stations, site.stations)
   claim site.stations[id].disk.lines == (old site).stations[id].disk.lines
-  claim (old site).ledger.is_prefix_of(site.ledger)
+  claim (old site).ledger.is_prefix_of(site.ledger) and is_registrar_saved(site)
+  claim keeps_packets((old site).network, site.network) and keeps_saved(old site, site)
 
   spec is_behind = not is_level(id, site.stations[id].disk, site.ledger)
   spec have = site.stations[id].disk.entries.size
@@ -75,6 +85,10 @@ pub fn exchange(edit site: Site, id: TabletId, now: Duration) {
     and page.start == have
     and if is_behind { page.entries.size > 0 }
   prove site.network.in_flight.has(answer) and site.stations.has(id)
+  prove site.network.in_flight[answer] is :answer(page)
+    and site.stations[id].running is some(tablet)
+    and (tablet.catalog.entries + news(page, have)).is_prefix_of(site.ledger)
+    and is_sound(tablet.catalog.entries + news(page, have))
   site.deliver(answer, now)
   _ = site.save_tablet(id, now)
 }
@@ -130,6 +144,8 @@ pub fn catch_up(edit site: Site, id: TabletId, now: Duration) {
   claim is_ready(site, id) and changes_only(id, (old site).stations, site.stations)
   claim adds_no_notes((old site).stations, site.stations)
   claim (old site).ledger.is_prefix_of(site.ledger)
+  claim if is_registrar_saved(old site) { is_registrar_saved(site) }
+  claim keeps_packets((old site).network, site.network) and keeps_saved(old site, site)
 
   spec start = site.stations
   while not site.is_in_sync(id) {
@@ -151,6 +167,9 @@ pub fn settle(edit site: Site, in_range: [TabletId], now: Duration) {
   claim every id in in_range {
     is_ready(site, id) and is_level(id, site.stations[id].disk, site.ledger)
   }
+
+  claim if is_registrar_saved(old site) { is_registrar_saved(site) }
+  claim keeps_packets((old site).network, site.network) and keeps_saved(old site, site)
 
   site.restart_registrar()
   for at, id in in_range {

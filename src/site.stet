@@ -98,6 +98,15 @@ pub spec fn is_genuine(note: Note, stations: Map<TabletId, Station>) -> Bool {
     and is_written(note, note.id.tablet, station.disk.lines)
 }
 
+// Every assignment and note that was saved still is.
+pub spec fn keeps_saved(before: Site, after: Site) -> Bool {
+  before.ledger.is_prefix_of(after.ledger) and every id, was in before.stations {
+    after.stations.get(id) is some(station)
+      and was.disk.lines.is_prefix_of(station.disk.lines)
+      and was.disk.entries.is_prefix_of(station.disk.entries)
+  }
+}
+
 pub spec fn changes_only(
   id: TabletId,
   before: Map<TabletId, Station>,
@@ -184,6 +193,7 @@ pub fn Site.answer(edit self) -> List<PacketId> {
   }
 
   claim keeps_packets(old @network, @network)
+  claim every packet in result { not (old @network).in_flight.has(packet) }
 
   edit registrar = @registrar else return []
   answers = registrar.take_answers()

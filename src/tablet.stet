@@ -64,7 +64,12 @@ pub fn Tablet.restarted(take self, disk: Files, now: Duration) -> Tablet {
 
   // A note whose entry was lost has to be uploaded again.
   var known = min(@confirmed, disk.lines.size)
-  for lost in @catalog.entries[disk.entries.size..] {
+  for at, lost in @catalog.entries[disk.entries.size..] {
+    invariant known <= min(@confirmed, disk.lines.size)
+    invariant every entry in @catalog.entries[disk.entries.size..][..at] {
+      entry.note.id.tablet != @notebook.tablet or entry.note.id.line > known
+    }
+
     if lost.note.id.tablet == @notebook.tablet { known = min(known, lost.note.id.line - 1) }
   }
 
