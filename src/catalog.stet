@@ -47,6 +47,13 @@ pub type Catalog {
   // An entry is never changed or removed.
   claim every method { (old @entries).is_prefix_of(@entries) }
 
+// All else in a catalog follows from its entries.
+pub proof fn entries_decide(a: Catalog, b: Catalog) {
+  require a.entries == b.entries
+
+  claim a == b
+}
+
 pub fn Catalog.new() -> Catalog {
   claim result.entries.is_empty()
 

@@ -36,6 +36,13 @@ pub fn Registrar.restarted(take self, disk: [Entry]) -> Registrar {
   Registrar { catalog: @catalog.rewound(disk.size), saved: disk.size }
 }
 
+// Nothing that wasn't on the disk outlives a crash.
+pub proof fn restart_is_fresh(crashed: Registrar, disk: [Entry]) {
+  require disk.is_prefix_of(crashed.catalog.entries)
+
+  claim crashed.restarted(disk) == Registrar.start(disk)
+}
+
 pub fn Registrar.receive(edit self, request: Request) {
   claim fails == (request.have > @saved)
   claim @saved == old @saved and (old @catalog.entries).is_prefix_of(@catalog.entries)

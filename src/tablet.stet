@@ -1,6 +1,6 @@
 // A tablet's rules. Whatever runs them passes each answer to `receive`, appends `unsaved` to the
 // disk and calls `mark_saved`, and sends what `next_request` returns once it's `due`.
-import ./catalog { Catalog, Entry, is_sound }
+import ./catalog { Catalog, Entry, entries_decide, is_sound }
 import ./messages { Answer, Request, max_upload_notes }
 import ./notebook { Notebook, is_written }
 import ./notes { Content, Note, NoteId, TabletId }
@@ -34,6 +34,7 @@ pub fn Tablet.start(id: TabletId, disk: Files, now: Duration) -> Tablet {
   }
 
   claim if succeeds { result.due() == now and result.last_call() == now }
+  claim if succeeds { result.schedule == Schedule.new(now) }
 
   notebook = Notebook.open(id, disk.lines)
   catalog = Catalog.restore(disk.entries)
@@ -60,7 +61,7 @@ pub fn Tablet.restarted(take self, disk: Files, now: Duration) -> Tablet {
 
   claim result.notebook == Notebook.open(old @notebook.tablet, disk.lines)
   claim result.catalog.entries == disk.entries and result.saved_entries == disk.entries.size
-  claim result.due() == now and result.last_call() == now
+  claim result.schedule == Schedule.new(now)
 
   // A note whose entry was lost has to be uploaded again.
   var known = min(@confirmed, disk.lines.size)
@@ -82,6 +83,32 @@ pub fn Tablet.restarted(take self, disk: Files, now: Duration) -> Tablet {
     saved_entries: disk.entries.size,
     confirmed,
     schedule: Schedule.new(now),
+  }
+}
+
+// Nothing that wasn't on the disk outlives a crash.
+pub proof fn restart_is_fresh(crashed: Tablet, disk: Files, now: Duration) {
+  require holds(crashed, disk)
+
+  claim if Tablet.start(crashed.notebook.tablet, disk, now) returns fresh {
+    crashed.restarted(disk, now) == fresh
+  }
+
+  if Tablet.start(crashed.notebook.tablet, disk, now) returns fresh {
+    restarted = crashed.restarted(disk, now)
+    entries_decide(restarted.catalog, fresh.catalog)
+    confirmed_is_decided(restarted, fresh)
+  }
+}
+
+proof fn confirmed_is_decided(a: Tablet, b: Tablet) {
+  require a.notebook == b.notebook, a.catalog.entries == b.catalog.entries
+
+  claim a.confirmed == b.confirmed
+
+  if a.confirmed != b.confirmed {
+    next = NoteId { tablet: a.notebook.tablet, line: min(a.confirmed, b.confirmed) + 1 }
+    prove a.catalog.has(next) == b.catalog.has(next)
   }
 }
 
