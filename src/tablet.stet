@@ -97,18 +97,6 @@ pub proof fn restart_is_fresh(crashed: Tablet, disk: Files, now: Duration) {
   if Tablet.start(crashed.notebook.tablet, disk, now) returns fresh {
     restarted = crashed.restarted(disk, now)
     entries_decide(restarted.catalog, fresh.catalog)
-    confirmed_is_decided(restarted, fresh)
-  }
-}
-
-proof fn confirmed_is_decided(a: Tablet, b: Tablet) {
-  require a.notebook == b.notebook, a.catalog.entries == b.catalog.entries
-
-  claim a.confirmed == b.confirmed
-
-  if a.confirmed != b.confirmed {
-    next = NoteId { tablet: a.notebook.tablet, line: min(a.confirmed, b.confirmed) + 1 }
-    prove a.catalog.has(next) == b.catalog.has(next)
   }
 }
 
