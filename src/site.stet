@@ -128,6 +128,8 @@ pub spec fn has_learned(before: Station, after: Station, entries: [Entry]) -> Bo
 
 // Tablets are numbered from 1. Every node starts switched on, with an empty disk.
 pub fn Site.new(tablets: Size) -> Site {
+  claim every _, station in result.stations { is_idle(station) }
+
   var site = Site { ledger: [], registrar: none, stations: Map() }
   site.stations.reserve(tablets)  // A count that could never fit then fails before it fills memory.
   site.restart_registrar()
@@ -153,6 +155,8 @@ pub fn Site.write(edit self, id: TabletId, content: Content) {
     @stations[id].running is some(after)
       and after.notebook.lines == before.notebook.lines + [content]
   }
+
+  claim changes_only(id, old @stations, @stations)
 
   edit tablet = @stations[id].running else panic("a tablet that's down can't be written on")
   tablet.write(content)
@@ -316,6 +320,8 @@ pub fn Site.crash_registrar(edit self, entries: Size) {
 
 // A tablet loses its memory. Up to this much of what it was saving reaches each of its files.
 pub fn Site.crash_tablet(edit self, id: TabletId, lines: Size, entries: Size) {
+  claim @stations[id].running is none and changes_only(id, old @stations, @stations)
+
   edit station = @stations[id]
   tablet = station.running.take() else return
   unsaved = tablet.unsaved()
@@ -343,6 +349,7 @@ pub fn Site.restart_tablet(edit self, id: TabletId, now: Duration) {
   require @stations.has(id)
 
   claim @stations[id].running is not none and changes_only(id, old @stations, @stations)
+  claim if (old @stations)[id].running is none { is_idle(@stations[id]) }
 
   edit station = @stations[id]
   if station.running is not none { return }
