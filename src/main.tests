@@ -219,3 +219,42 @@ test "no option but --tablets goes with a script, even at its default" with scen
     expect result.stderr.contains("only --tablets may go with --script")
   })
 }
+
+test "the script in README.md" with scenarios {
+  with_tool(() => {
+    text = """
+      find T1 jar
+      find T1 lid
+      link T1 T1-2 joins T1-1
+      send T1
+      deliver m1 cut 1
+      sync T1
+      restart registrar
+      show registrar
+      show T1
+      """
+    expected = """
+      T1 saved find T1-1, jar
+      T1 saved find T1-2, lid
+      T1 saved link T1-3, T1-2 joins T1-1
+      m1: T1 -> registrar: 3 notes, has 0
+      registrar crashed in the middle of a write
+      line 6 refused: registrar is down
+      registrar restarted
+      registrar has 1 entry
+      Finds
+        #1  T1-1  jar
+
+      T1 has 0 entries
+      Finds
+        ?  T1-1  jar
+        ?  T1-2  lid
+
+      Links
+        T1-3:  T1-2 joins T1-1  PENDING, waiting for T1-2
+
+
+      """
+    expect run_script(text) == CommandResult { stdout: expected }
+  })
+}
