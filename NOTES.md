@@ -11,7 +11,7 @@
 5. A link shows as pending until the very finds that it names have turned up, whatever other finds are called. Then it shows their numbers.
 6. Once the network settles, all that I saved is in the catalog, and every tablet has the same numbers.
 7. No script can break these rules.
-8. A node never shows a permanent number, or a resolved link, before the finds' entries have reached it.
+8. A node never shows a permanent number, or a resolved link, before the entries have reached it.
 9. A step of a script that's refused, or a `show`, changes nothing.
 
 ## Other rules that a user would notice
