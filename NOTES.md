@@ -1,32 +1,36 @@
 # Notes
 
 ## Open questions about the spec
-- Is a tablet's own link resolved before the link itself has been uploaded? Here `show` gives its numbers as soon as that tablet's catalog has both finds, as rule 5 says. Rule 8 could also be read as waiting for the link's own entry.
+- Should an `undo` free the note's number? The ticket has the tablet carry on "as though the note had never been entered", but rule 4 outranks that: the number may be on a bag, or in another tablet's link. So after T1-2 is taken back, the next note is T1-3. A link's number isn't freed either. A tablet keeps no record of what it has sent, and a new note under a number that the registrar already has would never be entered (rule 6).
+- What should become of a note that was sent before it was taken back? The ticket allows the `undo` until the tablet's catalog has the note, but nothing calls a request back. If that request is or was delivered, the note is entered, and a find keeps its permanent number (rule 1). Every node then lists it with the rest of the catalog, its own tablet too (rule 6), though that tablet still refuses a link to it. The other way would be to refuse the `undo` once the note has been sent.
 
 ## Rules that must always hold
 1. However often my find is uploaded, it has one permanent number, and keeps it.
 2. A permanent number never goes to anything else.
 3. Nobody is told a permanent number until the registrar has it on disk.
-4. The provisional number that I write on a bag means that find alone, even after my tablet restarts.
+4. The provisional number that I write on a bag means that find alone, even after my tablet restarts or I take the find back.
 5. A link shows as pending until the very finds that it names have turned up, whatever other finds are called. Then it shows their numbers.
-6. Once the network settles, all that I saved is in the catalog, and every tablet has the same numbers.
+6. Once the network settles, all that I saved and haven't taken back is in the catalog, and every tablet has the same numbers.
 7. No script can break these rules.
 8. A node never shows a permanent number, or a resolved link, before the entries have reached it.
 9. A step of a script that's refused, or a `show`, changes nothing.
+10. An `undo` takes back one note, and leaves every other note as it was.
+11. A restart doesn't bring back a note that was taken back.
 
 ## Other rules that a user would notice
 - Every tablet copies the whole catalog, so once the network settles it knows every find.
 - A disk must keep what it has saved, and each tablet must have an id of its own. If not, it goes wrong without warning. A wiped or twin tablet's new T1-1 is taken for the old one, so it shows that find's number and is never entered. A wiped registrar gives #1 out again, and only refuses a tablet until its new catalog is as long as the tablet's.
 - A node does no other work while its disk writes. One that took in a request in the middle of a write, and then called `mark_saved`, would announce a number that isn't on disk.
-- Links take lines in the notebook too, so a tablet's provisional find numbers have gaps. Permanent numbers have none, and follow the order of arrival.
+- Links, and notes that were taken back, take lines in the notebook too, so a tablet's provisional find numbers have gaps. Permanent numbers have none, and follow the order of arrival.
 - A note that a crash lost before it was saved never had a number. The recorder enters it again.
 - A tablet that crashes just after learning a number may show that find as provisional, and its links as pending, until its next sync.
 - A tablet can't tell an old answer from a new one. So if it has nothing to upload, a late "that's all" can put off a retry, or the next page, until 5 seconds after its last call.
-- A tablet refuses a link from a find to itself, or to a line of its own that isn't a saved find. It can't check another tablet's number, which has no check digit, so a mistyped one waits for whichever find has that number, perhaps for good.
-- A link is pending until both its finds have permanent numbers, even if both are on the tablet that noted it.
+- A tablet refuses a link from a find to itself, or to a line of its own that isn't a saved find or was taken back. It can't check another tablet's number, which has no check digit, so a mistyped one waits for whichever find has that number, perhaps for good.
+- A link is pending until both its finds have permanent numbers, even if both are on the tablet that noted it. That tablet shows it as resolved once its catalog has both, even if the link itself hasn't been uploaded.
+- Another tablet's link to a find that was taken back stays pending for good, unless the find had been sent and arrives.
 - In a run, a link joins the newest bag and an older one, either way round, and is noted on any tablet, which may have neither find.
 - The report counts a link as early if it's ahead of one of its finds in the catalog, or that find never came. If one write saved both, it was never shown as pending.
-- The same link noted twice is listed twice. Notes can't be edited or removed.
+- The same link noted twice is listed twice. Notes can't be edited, and nothing is removed from the catalog.
 - The registrar refuses a request from a tablet that has more of the catalog than the registrar has saved.
 - A stranded tablet's notes are counted in the report but aren't listed, and the run settles without it. Outages only fall on the other tablets.
 - A script is UTF-8, and a line that isn't is malformed. Lines may end in CR LF. A tab counts as a space, and a step or a comment may be indented.
