@@ -1,7 +1,8 @@
 // One tablet's own notes. A note's id is the tablet's id and its line in the notebook, and nobody
 // learns that id until the line is on disk. So a restart needs no counter, and can only reuse a
-// line that nobody has seen.
-import ./notes { Content, Link, Note, NoteId, TabletId }
+// line that nobody has seen. A note that's taken back keeps its line, as its id may be on a bag, in
+// another tablet's link or on its way to the registrar.
+import ./notes { Content, Line, Link, Note, NoteId, TabletId }
 
 pub type Refusal = links_to_itself | no_such_find(NoteId)
 
@@ -9,11 +10,22 @@ pub type Notebook {
   pub readonly tablet: TabletId,
   pub readonly lines: List<Content>,
   pub readonly saved: Size,  // how many of the lines are on disk
+  pub readonly taken_back: Set<Line>,
+  pub readonly standing: List<Line>,  // the saved lines that haven't been taken back, in order
 }
   claim @saved <= @lines.size
+  claim every line in @taken_back { line <= @saved }
+  claim lists_standing(@standing, @saved, @taken_back)
 
   // A line is never changed or removed.
   claim every method { @tablet == old @tablet and (old @lines).is_prefix_of(@lines) }
+
+// The list has each of the first `saved` lines that hasn't been taken back, in order, and no other.
+pub spec fn lists_standing(standing: [Line], saved: Int, taken_back: Set<Line>) -> Bool {
+  (every i, line in standing {
+    line <= saved and not taken_back.has(line) and every j in 0..i { standing[j] < line }
+  }) and every line in 1..=saved { taken_back.has(line) or standing.has(line) }
+}
 
 // The note is what this tablet has on that line.
 pub spec fn is_written(note: Note, tablet: TabletId, lines: [Content]) -> Bool {
@@ -22,36 +34,54 @@ pub spec fn is_written(note: Note, tablet: TabletId, lines: [Content]) -> Bool {
     and lines[note.id.line - 1] == note.content
 }
 
-// The id names one of this tablet's lines, and no find is saved on that line.
-pub spec fn is_dangling(id: NoteId, tablet: TabletId, saved: [Content]) -> Bool {
-  id.tablet == tablet and not (id.line <= saved.size and saved[id.line - 1] is :find(_))
+// The id names one of this tablet's lines, and no find is saved there, or it was taken back.
+pub spec fn is_dangling(
+  id: NoteId,
+  tablet: TabletId,
+  saved: [Content],
+  taken_back: Set<Line>,
+) -> Bool {
+  id.tablet == tablet
+    and (taken_back.has(id.line) or not (id.line <= saved.size and saved[id.line - 1] is :find(_)))
 }
 
 // A tablet takes any find, and any link between two different ids of which neither dangles.
-pub spec fn is_acceptable(content: Content, tablet: TabletId, saved: [Content]) -> Bool {
+pub spec fn is_acceptable(
+  content: Content,
+  tablet: TabletId,
+  saved: [Content],
+  taken_back: Set<Line>,
+) -> Bool {
   if content is :link(link) {
     link.from != link.to
-      and not is_dangling(link.from, tablet, saved)
-      and not is_dangling(link.to, tablet, saved)
+      and not is_dangling(link.from, tablet, saved, taken_back)
+      and not is_dangling(link.to, tablet, saved, taken_back)
   }
 }
 
-pub fn Notebook.open(tablet: TabletId, disk: [Content]) -> Notebook {
-  Notebook { tablet, lines: disk, saved: disk.size }
+pub fn Notebook.open(tablet: TabletId, disk: [Content], taken_back: Set<Line> = Set()) -> Notebook {
+  require taken_back.all(line => line <= disk.size)
+
+  var standing = List<Line>()
+  for line in 1..=disk.size {
+    if not taken_back.has(line) { standing.push(line) }
+  }
+
+  Notebook { tablet, lines: disk, saved: disk.size, taken_back, standing }
 }
 
 // Opens the notebook again, from a disk that has this many of its lines.
 pub fn Notebook.reopened(take self, saved: Size) -> Notebook {
-  require saved <= @lines.size
+  require @saved <= saved <= @lines.size
 
   @lines.truncate(saved)
-  @saved = saved
+  @mark_saved()
   self
 }
 
 pub fn Notebook.write(edit self, take content: Content) {
   claim @lines == if succeeds { old @lines + [old content] } else { old @lines }
-  claim succeeds == is_acceptable(old content, @tablet, @lines[..@saved])
+  claim succeeds == is_acceptable(old content, @tablet, @lines[..@saved], @taken_back)
   claim @saved == old @saved
 
   if content is :link(link) and @refusal(link) is some(reason) { fail reason }
@@ -64,35 +94,60 @@ fn Notebook.refusal(self, link: Link) -> Refusal? {
   // The reason that the recorder is given is true.
   claim (result is :links_to_itself) == (link.from == link.to)
   claim if result is some(:no_such_find(end)) {
-    (end == link.from or end == link.to) and is_dangling(end, @tablet, @lines[..@saved])
+    (end == link.from or end == link.to)
+      and is_dangling(end, @tablet, @lines[..@saved], @taken_back)
   }
 
   if link.from == link.to { return :links_to_itself }
   for end in [link.from, link.to] {
-    if end.tablet == @tablet and @lines[..@saved].get(end.line - 1) is not some(:find(_)) {
-      return :no_such_find(end)
-    }
+    if end.tablet == @tablet and not @has_find(end.line) { return :no_such_find(end) }
   }
 
   none
 }
 
+fn Notebook.has_find(self, line: Line) -> Bool {
+  @lines[..@saved].get(line - 1) is some(:find(_)) and not @taken_back.has(line)
+}
+
 pub fn Notebook.unsaved(self) -> [Content] { @lines[@saved..] }
 
 // Says that everything in `unsaved` is now on disk.
-pub fn Notebook.mark_saved(edit self) { @saved = @lines.size }
+pub fn Notebook.mark_saved(edit self) {
+  for i in @saved..@lines.size { @standing.push(i + 1) }
+  @saved = @lines.size
+}
 
-// Returns up to `limit` notes after the first `skipped`. It's the only way to get a note's id.
+// Takes back the last standing note. An unsaved link could name it, so there mustn't be one.
+pub fn Notebook.take_back(edit self) -> Note {
+  require @saved == @lines.size, @standing.size > 0
+
+  note = @standing_note(@standing.size - 1)
+  @standing.truncate(@standing.size - 1)
+  @taken_back.add(note.id.line)
+  note
+}
+
+pub fn Notebook.standing_id(self, at: Size) -> NoteId {
+  require at < @standing.size
+
+  NoteId { tablet: @tablet, line: @standing[at] }
+}
+
+fn Notebook.standing_note(self, at: Size) -> Note {
+  require at < @standing.size
+
+  Note { id: @standing_id(at), content: @lines[@standing[at] - 1] }
+}
+
+// Returns up to `limit` standing notes after the first `skipped`.
 pub fn Notebook.saved_notes(self, skipped: Size, limit: Size) -> List<Note> {
-  require skipped <= @saved
+  require skipped <= @standing.size
 
-  claim result.size == min(limit, @saved - skipped)
+  claim result.size == min(limit, @standing.size - skipped)
   claim every i, note in result {
-    note.id.line == skipped + i + 1 and is_written(note, @tablet, @lines[..@saved])
+    note.id.line == @standing[skipped + i] and is_written(note, @tablet, @lines[..@saved])
   }
 
-  List.filled_by(min(limit, @saved - skipped), i => Note {
-    id: NoteId { tablet: @tablet, line: skipped + i + 1 },
-    content: @lines[skipped + i],
-  })
+  List.filled_by(min(limit, @standing.size - skipped), i => @standing_note(skipped + i))
 }

@@ -43,3 +43,25 @@ test "a link may join two of the tablet's own finds, or two finds from elsewhere
   notebook.write(:link(link))
   expect notebook.unsaved() == [:link(link)]
 }
+
+test "notes are taken back last first, and their lines aren't used again" {
+  var notebook = Notebook.open(2, [:find("coin"), :find("bead"), :find("nail")])
+  expect notebook.take_back() == find(2, 3, "nail")
+  notebook.write(:find("pin"))
+  notebook.mark_saved()
+  expect notebook.saved_notes(1, 2) == [find(2, 2, "bead"), find(2, 4, "pin")]
+
+  expect notebook.take_back() == find(2, 4, "pin")
+  expect notebook.take_back() == find(2, 2, "bead")
+  expect notebook.saved_notes(0, 9) == [find(2, 1, "coin")]
+  expect notebook == Notebook.open(2, notebook.lines, Set.of([2, 3, 4]))
+}
+
+test "a link may not name a find of its own that was taken back" {
+  var notebook = Notebook.open(1, [:find("jar"), :find("lid")])
+  _ = notebook.take_back()
+  link = each(joins(id(1, 1), id(1, 2)), joins(id(1, 2), id(2, 1)))
+  expect notebook.write(:link(link)) fails :no_such_find(named) and named == id(1, 2)
+
+  notebook.write(:link(joins(id(1, 1), id(2, 2))))
+}

@@ -150,7 +150,7 @@ pub fn Site.tablet(self, id: TabletId) -> read Tablet? {
 // A recorder enters a note.
 pub fn Site.write(edit self, id: TabletId, content: Content) {
   // The tablet takes it just if it's acceptable, given what's on its disk.
-  claim succeeds == is_acceptable(content, id, @stations[id].disk.lines)
+  claim succeeds == is_acceptable(content, id, @stations[id].disk.lines, Set())
   claim if succeeds and (old @stations)[id].running is some(before) {
     @stations[id].running is some(after)
       and after.notebook.lines == before.notebook.lines + [content]
