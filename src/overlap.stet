@@ -10,6 +10,7 @@ import ./site { Message, PacketId, Site, is_level }
 // All that can happen on a site apart from a loss, a crash or a restart.
 pub type Step =
   | write(TabletId, Content)
+  | undo(TabletId)
   | call(TabletId)
   | save_tablet(TabletId)
   | save_registrar
@@ -68,7 +69,7 @@ spec fn is_served(site: Site, id: TabletId, have: Size) -> Bool {
 }
 
 // A step that names a tablet that's down, a packet that isn't in flight or entries that the ledger
-// lacks does nothing.
+// lacks does nothing. Nor does an undo while a note is unsaved.
 fn take_step(edit site: Site, step: Step, now: Duration) {
   claim every id: TabletId {
     every have: Size {
@@ -79,6 +80,10 @@ fn take_step(edit site: Site, step: Step, now: Duration) {
   match step {
     :write(id, content) => if site.stations.get(id)?.running is not none {
       site.write(id, content) catch _ {}
+    }
+    :undo(id) => if site.stations.get(id)?.running is some(tablet)
+        and tablet.notebook.unsaved().is_empty() {
+      _ = site.undo(id)
     }
     :call(id) => if site.stations.has(id) { _ = site.call(id, now) }
     :save_tablet(id) => if site.stations.has(id) { _ = site.save_tablet(id, now) }

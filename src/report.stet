@@ -61,7 +61,7 @@ fn Rows.add(edit self, note: Note, catalog: Catalog) {
 fn tablets_text(site: Site) -> Text {
   rows: List<List<Text>> = site.stations.map((id, station) => {
     tablet = station.running else return ["T{id}", "down"]
-    waiting = tablet.notebook.saved - tablet.confirmed
+    waiting = tablet.notebook.standing.size - tablet.confirmed
     [
       "T{id}",
       "has {tablet.catalog.entries.size.with_commas()} of {site.ledger.size.with_noun("entry", "entries")}",

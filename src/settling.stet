@@ -47,7 +47,7 @@ pub fn call_when_due(edit site: Site, id: TabletId) -> PacketId {
 
   // The first note that it uploads isn't in its own catalog, so that note at least will be news.
   prove if tablet.has_uploads() {
-    not is_entered(id, tablet.confirmed + 1, tablet.catalog.entries)
+    not is_entered(id, tablet.notebook.standing[tablet.confirmed], tablet.catalog.entries)
   }
 
   now = tablet.due()

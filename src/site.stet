@@ -68,6 +68,7 @@ pub type Site {
     if station.running is some(tablet) {
       tablet.notebook.tablet == id
         and tablet.notebook.lines[..tablet.notebook.saved] == station.disk.lines
+        and tablet.notebook.taken_back == station.disk.taken_back
         and tablet.catalog.entries[..tablet.saved_entries] == station.disk.entries
     }
   }
@@ -150,7 +151,8 @@ pub fn Site.tablet(self, id: TabletId) -> read Tablet? {
 // A recorder enters a note.
 pub fn Site.write(edit self, id: TabletId, content: Content) {
   // The tablet takes it just if it's acceptable, given what's on its disk.
-  claim succeeds == is_acceptable(content, id, @stations[id].disk.lines, Set())
+  claim succeeds
+    == is_acceptable(content, id, @stations[id].disk.lines, @stations[id].disk.taken_back)
   claim if succeeds and (old @stations)[id].running is some(before) {
     @stations[id].running is some(after)
       and after.notebook.lines == before.notebook.lines + [content]
@@ -160,6 +162,15 @@ pub fn Site.write(edit self, id: TabletId, content: Content) {
 
   edit tablet = @stations[id].running else panic("a tablet that's down can't be written on")
   tablet.write(content)
+}
+
+// A recorder takes back the last note, if the tablet lets them. That and its save are one step.
+pub fn Site.undo(edit self, id: TabletId) -> Note? {
+  edit station = @stations[id]
+  edit tablet = station.running else panic("a tablet that's down can't undo")
+  note = try tablet.undo()
+  station.disk.taken_back.add(note.id.line)
+  note
 }
 
 // A tablet calls the registrar, if it's time to.
@@ -295,7 +306,11 @@ pub fn Site.save_tablet(edit self, id: TabletId, now: Duration) -> List<Note> {
 
   // All that the tablet held is now on the disk, and its recorder sees each new note, in order.
   claim if (old @stations)[id].running is some(tablet) {
-    @stations[id].disk == Files { lines: tablet.notebook.lines, entries: tablet.catalog.entries }
+    @stations[id].disk == Files {
+      lines: tablet.notebook.lines,
+      entries: tablet.catalog.entries,
+      taken_back: tablet.notebook.taken_back,
+    }
       and result.size == tablet.notebook.lines.size - tablet.notebook.saved
       and every i, note in result { note.id.line == tablet.notebook.saved + i + 1 }
   }
@@ -377,9 +392,12 @@ pub spec fn is_entered(tablet: TabletId, line: Int, entries: [Entry]) -> Bool {
   }
 }
 
-// This tablet's disk has the whole catalog, and the catalog has every note that's on that disk.
+// This tablet's disk has the whole catalog, and the catalog has every note that stands on that
+// disk.
 pub spec fn is_level(id: TabletId, disk: Files, ledger: [Entry]) -> Bool {
-  disk.entries == ledger and every line in 1..=disk.lines.size { is_entered(id, line, ledger) }
+  disk.entries == ledger and every line in 1..=disk.lines.size {
+    disk.taken_back.has(line) or is_entered(id, line, ledger)
+  }
 }
 
 // The tablet has nothing left to save, upload or fetch.
@@ -390,7 +408,7 @@ pub fn Site.is_in_sync(self, id: TabletId) -> Bool {
 
   tablet = @tablet(id) else return false
   prove if tablet.has_uploads() {
-    not is_entered(id, tablet.confirmed + 1, tablet.catalog.entries)
+    not is_entered(id, tablet.notebook.standing[tablet.confirmed], tablet.catalog.entries)
   }
 
   not tablet.has_unsaved()

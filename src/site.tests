@@ -87,6 +87,21 @@ test "a link that arrives first is pending everywhere, through crashes, until it
   }
 }
 
+test "an upload from before an undo can't be taken for a later find" {
+  var dig = Dig {}
+  slip = dig.record(1, :find("slip"))
+  late = dig.call(1) else panic("the tablet is up")
+  expect dig.site.undo(1)?.id == slip
+  dig.site.crash_tablet(1, 0, 0)
+  dig.site.restart_tablet(1, dig.now)
+  expect dig.site.is_in_sync(1)
+
+  coin = dig.record(1, :find("coin"))
+  dig.site.deliver(late, dig.now)
+  dig.sync(1)
+  expect (dig.number(1, slip), dig.number(1, coin)) == (1, 2)
+}
+
 type SomeTablet = Int where 1 <= it <= 3
 type Few = Int where 0 <= it <= 2
 
@@ -94,6 +109,7 @@ type Few = Int where 0 <= it <= 2
 type Step =
   | find(SomeTablet)
   | link(SomeTablet, from: (SomeTablet, Few), to: (SomeTablet, Few))
+  | undo(SomeTablet)
   | save(SomeTablet)
   | call(SomeTablet)
   | sync(SomeTablet)
@@ -115,6 +131,10 @@ fn Dig.step(edit self, step: Step, label: Str) {
     :find(tablet) => @site.write(tablet, :find(label))
     :link(tablet, from, to) => {
       @site.write(tablet, :link(joins(id(from.0, from.1 + 1), id(to.0, to.1 + 1)))) catch _ {}
+    }
+    :undo(tablet) => {
+      _ = @site.save_tablet(tablet, @now)
+      _ = @site.undo(tablet)
     }
     :save(tablet) => _ = @site.save_tablet(tablet, @now)
     :call(tablet) => _ = @call(tablet)
@@ -159,7 +179,15 @@ test "after any steps, no object has changed its number, and a few syncs settle 
     expect seen.count(other => other.0 == label or other.1 == number) == 1
   }
 
-  saved = dig.site.stations.values().flat_map(station => station.disk.lines)
+  // A note that was taken back is only due in the catalog if a request got it there.
+  var saved = List<Content>()
+  for tablet, station in dig.site.stations {
+    for i, content in station.disk.lines {
+      has_arrived = dig.site.ledger.any(entry => entry.note.id == id(tablet, i + 1))
+      if has_arrived or not station.disk.taken_back.has(i + 1) { saved.push(content) }
+    }
+  }
+
   expect seen.size == saved.count(content => content is :find(_))
   expect dig.site.ledger.size == saved.size
   for tablet in 1..=3 { expect dig.site.is_in_sync(tablet) }

@@ -1,42 +1,52 @@
 // A tablet's rules. Whatever runs them passes each answer to `receive`, appends `unsaved` to the
-// disk and calls `mark_saved`, and sends what `next_request` returns once it's `due`.
+// disk and calls `mark_saved`, and sends what `next_request` returns once it's `due`. It saves the
+// line that `undo` takes back before it does anything else.
 import ./catalog { Catalog, Entry, entries_decide, is_sound }
 import ./messages { Answer, Request, max_upload_notes }
 import ./notebook { Notebook, is_written }
-import ./notes { Content, Note, NoteId, TabletId }
+import ./notes { Content, Line, Note, TabletId }
 import ./schedule { Schedule }
 
-// What a tablet saves: its notebook, and its copy of the catalog. Each is only ever appended to.
-pub data Files { lines: List<Content> = [], entries: List<Entry> = [] }
+// What a tablet saves: its notebook, its copy of the catalog, and which lines were taken back. Each
+// is only ever added to.
+pub data Files {
+  lines: List<Content> = [],
+  entries: List<Entry> = [],
+  taken_back: Set<Line> = Set(),
+}
 
 pub type Tablet {
   pub readonly notebook: Notebook,
   pub readonly catalog: Catalog,
   pub readonly saved_entries: Size,  // how many of the catalog's entries are on disk
-  pub readonly confirmed: Size,      // how many of the notebook's lines it has seen in the catalog
+  pub readonly confirmed: Size,      // how many of the standing notes it has seen in the catalog
   schedule: Schedule,
 }
-  claim @saved_entries <= @catalog.entries.size and @confirmed <= @notebook.saved
+  claim @saved_entries <= @catalog.entries.size and @confirmed <= @notebook.standing.size
 
-  // A tablet only stops uploading a note once it's in the catalog.
-  claim every line in 1..=@confirmed { @catalog.has(NoteId { tablet: @notebook.tablet, line }) }
+  // A tablet only stops uploading a note once it's in the catalog, or has been taken back.
+  claim every at in 0..@confirmed { @catalog.has(@notebook.standing_id(at)) }
 
   // And it does stop then, so each batch starts with a note that it hasn't seen there.
-  claim if @confirmed < @notebook.saved {
-    not @catalog.has(NoteId { tablet: @notebook.tablet, line: @confirmed + 1 })
+  claim if @confirmed < @notebook.standing.size {
+    not @catalog.has(@notebook.standing_id(@confirmed))
   }
 
 // Starts from what's on the disk, which is nothing the first time.
 pub fn Tablet.start(id: TabletId, disk: Files, now: Duration) -> Tablet {
+  require disk.taken_back.all(line => line <= disk.lines.size)
+
   claim succeeds == is_sound(disk.entries)
   claim if succeeds {
-    result.notebook.lines == disk.lines and result.catalog.entries == disk.entries
+    result.notebook.lines == disk.lines
+      and result.catalog.entries == disk.entries
+      and result.notebook.taken_back == disk.taken_back
   }
 
   claim if succeeds { result.due() == now and result.last_call() == now }
   claim if succeeds { result.schedule == Schedule.new(now) }
 
-  notebook = Notebook.open(id, disk.lines)
+  notebook = Notebook.open(id, disk.lines, disk.taken_back)
   catalog = Catalog.restore(disk.entries)
   confirmed = count_confirmed(notebook, catalog, 0)
   Tablet {
@@ -48,10 +58,12 @@ pub fn Tablet.start(id: TabletId, disk: Files, now: Duration) -> Tablet {
   }
 }
 
-// All that's on the disk is in the tablet's memory too.
+// All that's on the disk is in the tablet's memory too, and the disk has the notes that it saved.
 pub spec fn holds(tablet: Tablet, disk: Files) -> Bool {
   disk.lines.is_prefix_of(tablet.notebook.lines)
     and disk.entries.is_prefix_of(tablet.catalog.entries)
+    and disk.taken_back == tablet.notebook.taken_back
+    and tablet.notebook.saved <= disk.lines.size
 }
 
 // A quick way to `start` from the disk that this tablet left when it crashed. It doesn't read again
@@ -59,19 +71,21 @@ pub spec fn holds(tablet: Tablet, disk: Files) -> Bool {
 pub fn Tablet.restarted(take self, disk: Files, now: Duration) -> Tablet {
   proved require holds(self, disk)
 
-  claim result.notebook == Notebook.open(old @notebook.tablet, disk.lines)
+  claim result.notebook == Notebook.open(old @notebook.tablet, disk.lines, disk.taken_back)
   claim result.catalog.entries == disk.entries and result.saved_entries == disk.entries.size
   claim result.schedule == Schedule.new(now)
 
   // A note whose entry was lost has to be uploaded again.
-  var known = min(@confirmed, disk.lines.size)
+  var known = @confirmed
   for at, lost in @catalog.entries[disk.entries.size..] {
-    invariant known <= min(@confirmed, disk.lines.size)
+    invariant known <= @confirmed
     invariant every entry in @catalog.entries[disk.entries.size..][..at] {
-      entry.note.id.tablet != @notebook.tablet or entry.note.id.line > known
+      every i in 0..known { entry.note.id != @notebook.standing_id(i) }
     }
 
-    if lost.note.id.tablet == @notebook.tablet { known = min(known, lost.note.id.line - 1) }
+    id = lost.note.id
+    if id.tablet != @notebook.tablet or @notebook.taken_back.has(id.line) { continue }
+    while known > 0 and @notebook.standing[known - 1] >= id.line { known -= 1 }
   }
 
   notebook = @notebook.reopened(disk.lines.size)
@@ -106,6 +120,16 @@ pub fn Tablet.write(edit self, content: Content) {
   @notebook.write(content)
 }
 
+// Takes back the last note, unless there's none left or the catalog has it. A request that has
+// already left may still get it entered.
+pub fn Tablet.undo(edit self) -> Note? {
+  require @notebook.unsaved().is_empty()
+
+  standing = @notebook.standing.size
+  if standing == 0 or @catalog.has(@notebook.standing_id(standing - 1)) { return none }
+  @notebook.take_back()
+}
+
 pub fn Tablet.has_unsaved(self) -> Bool {
   @notebook.saved < @notebook.lines.size or @saved_entries < @catalog.entries.size
 }
@@ -128,17 +152,17 @@ pub fn Tablet.mark_saved(edit self, now: Duration) -> List<Note> {
 
   claim @last_call() == (old self).last_call()
 
-  before = @notebook.saved
+  before = @notebook.standing.size
   @notebook.mark_saved()
   @confirmed = count_confirmed(@notebook, @catalog, @confirmed)
   @saved_entries = @catalog.entries.size
-  if @notebook.saved > before { @schedule.hurry(now) }
+  if @notebook.standing.size > before { @schedule.hurry(now) }
   @notebook.saved_notes(before, @notebook.saved)
 }
 
-pub fn Tablet.has_uploads(self) -> Bool { @confirmed < @notebook.saved }
+pub fn Tablet.has_uploads(self) -> Bool { @confirmed < @notebook.standing.size }
 
-// The saved notes that its catalog lacks, in the notebook's order.
+// The standing notes that its catalog lacks, in the notebook's order.
 pub fn Tablet.unentered(self) -> List<Note> {
   @notebook.saved_notes(@confirmed, @notebook.saved).filter(note => not @catalog.has(note.id))
 }
@@ -151,9 +175,10 @@ pub fn Tablet.last_call(self) -> Duration { @schedule.last_call }
 pub spec fn is_next_request(request: Request, tablet: Tablet) -> Bool {
   request.tablet == tablet.notebook.tablet
     and request.have == tablet.catalog.entries.size
-    and request.notes.size == min(max_upload_notes, tablet.notebook.saved - tablet.confirmed)
+    and request.notes.size
+      == min(max_upload_notes, tablet.notebook.standing.size - tablet.confirmed)
     and every i, note in request.notes {
-      note.id.tablet == request.tablet and note.id.line == tablet.confirmed + i + 1
+      note.id == tablet.notebook.standing_id(tablet.confirmed + i)
     }
 }
 
@@ -209,7 +234,7 @@ pub fn Tablet.receive(edit self, answer: Answer, now: Duration) {
   // after the last.
   claim @due() == (old self).due()
     or @due() == min((old self).due(), now)
-    or (@due() == @last_call() + 5s and @confirmed == @notebook.saved)
+    or (@due() == @last_call() + 5s and @confirmed == @notebook.standing.size)
   claim @last_call() == (old self).last_call()
 
   // An answer to a request from before a crash may start after entries that the crash lost.
@@ -229,13 +254,10 @@ pub fn Tablet.receive(edit self, answer: Answer, now: Duration) {
   }
 }
 
-// Counts the notebook's lines up to the first that isn't in the catalog. The first `known` are.
+// Counts the standing notes up to the first that isn't in the catalog. The first `known` are.
 fn count_confirmed(notebook: Notebook, catalog: Catalog, known: Size) -> Size {
   var count = known
-  while count < notebook.saved
-      and catalog.has(NoteId { tablet: notebook.tablet, line: count + 1 }) {
-    count += 1
-  }
+  while count < notebook.standing.size and catalog.has(notebook.standing_id(count)) { count += 1 }
 
   count
 }

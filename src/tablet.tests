@@ -108,3 +108,35 @@ test "a quick restart gives just the tablet that starting from the disk does" {
 
   expect tablet.restarted(disk, 9s) == Tablet.start(1, disk, 9s)
 }
+
+test "a note can be taken back until the catalog has it" {
+  var tablet = tablet_with(3)
+  tablet.receive(page(0, [find(1, 1)]), 0s)
+  expect tablet.undo() == find(1, 3)
+  expect tablet.undo() == find(1, 2)
+  expect tablet.undo() is none
+  expect not tablet.has_uploads()
+}
+
+test "notes that were taken back take no room in a request" {
+  var tablet = tablet_with(41)
+  for _ in 0..40 { _ = tablet.undo() }
+  for _ in 0..32 { tablet.write(:find("shard")) }
+  _ = tablet.mark_saved(0s)
+  expect tablet.next_request(0s)?.notes == [find(1, 1)] + List.filled_by(31, i => find(1, 42 + i))
+}
+
+test "a quick restart is the same too when a note that was taken back arrives late" {
+  var tablet = tablet_with(2)
+  _ = tablet.undo()
+  tablet.write(:find("shard"))
+  _ = tablet.mark_saved(0s)
+  tablet.receive(page(0, [find(1, 1), find(1, 3), find(1, 2)]), 1s)
+  disk = Files {
+    lines: tablet.notebook.lines,
+    entries: tablet.catalog.entries[..each(0..=3)],
+    taken_back: Set.of([2]),
+  }
+
+  expect tablet.restarted(disk, 9s) == Tablet.start(1, disk, 9s)
+}
