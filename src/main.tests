@@ -189,6 +189,13 @@ test "the first malformed line is named, and nothing plays" with scenarios {
   })
 }
 
+test "only a tablet can undo" with scenarios {
+  with_tool(() => {
+    expect run_script("find T1 jar\nundo T1\nundo registrar\n")
+      == CommandResult { exit_code: 2, stderr: "findsync: line 3: a tablet is written like T1\n" }
+  })
+}
+
 test "a script that can't be read exits with 2" with scenarios {
   with_tool(() => {
     expect run_command(each("--script missing.txt", "--script .", "--script"))

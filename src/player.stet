@@ -8,13 +8,18 @@ import ./script { Step }
 import ./settling
 import ./site { PacketId, Site, is_idle, keeps_saved }
 import ./tablet { Tablet }
-import ./trace { envelope_text, happening_text, node_text }
+import ./trace { envelope_text, happening_text, node_text, note_text }
 
 // A tablet's timer decides nothing in a script, so any time will do.
 const now = 0s
 
 // Why a step can't be done.
-pub type Refusal = no_message(Text) | down(Node) | running(Node) | bad_link(notebook.Refusal)
+pub type Refusal =
+  | no_message(Text)
+  | down(Node)
+  | running(Node)
+  | bad_link(notebook.Refusal)
+  | nothing_to_undo(TabletId)
 
 pub fn Refusal.reason(self) -> Text {
   match self {
@@ -23,6 +28,7 @@ pub fn Refusal.reason(self) -> Text {
     :running(node) => "{node_text(node)} is running"
     :bad_link(:links_to_itself) => "a find can't link to itself"
     :bad_link(:no_such_find(id)) => "{id} isn't a find"
+    :nothing_to_undo(id) => "T{id} has nothing to undo"
   }
 }
 
@@ -78,6 +84,7 @@ fn Player.play(edit self, step: Step) -> Text {
 
   match step {
     :write(id, content) => @write(id, content) + "\n"
+    :undo(id) => @undo(id) + "\n"
     :send(id) => @send(id) + "\n"
     :deliver(name) => @deliver(name) + "\n"
     :deliver_cut(name, surviving) => @deliver_cut(name, surviving) + "\n"
@@ -109,6 +116,12 @@ fn Player.write(edit self, id: TabletId, content: Content) -> Text {
   @site.write(id, content) catch reason { fail Refusal.bad_link(reason) }
   [note] = @site.save_tablet(id, now) else panic("all but this note was saved already")
   happening_text(:noted(note))
+}
+
+fn Player.undo(edit self, id: TabletId) -> Text {
+  @refuse_if_down(:tablet(id))
+  note = @site.undo(id) else fail Refusal.nothing_to_undo(id)
+  "T{id} took back {note_text(note)}"
 }
 
 fn Player.send(edit self, id: TabletId) -> Text {

@@ -4,6 +4,7 @@ import ./notes { Content, Line, Link, NoteId, Relation, TabletId }
 
 pub type Step =
   | write(TabletId, Content)
+  | undo(TabletId)
   | send(TabletId)
   | deliver(message: Text)
   | deliver_cut(message: Text, surviving: Size)
@@ -40,6 +41,7 @@ pub fn parse_line(bytes: [u8], tablets: Size) -> Step? {
     }
     ["link", tablet, _, _, _, ..] =>
       :write(parse_tablet(tablet, tablets), :link(parse_link(words[2..])))
+    ["undo", tablet] => :undo(parse_tablet(tablet, tablets))
     ["send", tablet] => :send(parse_tablet(tablet, tablets))
     ["deliver", message] => :deliver(parse_message(message))
     ["deliver", message, "cut", count] => {

@@ -41,6 +41,10 @@ test "a malformed line says what's wrong with it" {
     ("link T1 T1-1 joins T2", :not_an_id),
     ("link T1 T1-1 joins T2-1-1", :not_an_id),
     ("link T1 T1-1 joins T2-9223372036854775808", :not_an_id),
+    ("undo", :not_a_step),
+    ("undo T1 T1-1", :not_a_step),
+    ("undo registrar", :not_a_tablet),
+    ("undo T4", :beyond_tablets),
     ("send registrar", :not_a_tablet),
     ("send T4", :beyond_tablets),
     ("deliver", :not_a_step),

@@ -1,5 +1,6 @@
 // Puts each thing that happens into a line of words.
 import ./history { Envelope, Happening, Node }
+import ./notes { Note }
 import ./report { clock, link_text, permanent, status_text }
 
 pub fn line(time: Duration, happening: Happening) -> Text {
@@ -8,10 +9,7 @@ pub fn line(time: Duration, happening: Happening) -> Text {
 
 pub fn happening_text(happening: Happening) -> Text {
   match happening {
-    :noted(note) => match note.content {
-      :find(label) => "T{note.id.tablet} saved find {note.id}, {label}"
-      :link(link) => "T{note.id.tablet} saved link {note.id}, {link_text(link)}"
-    }
+    :noted(note) => "T{note.id.tablet} saved {note_text(note)}"
     :numbered(id, number) => "registrar saved find {id} as {permanent(number)}"
     :early_link(id) => "registrar got link {id} before its find"
     :link_changed(id, link, status) => "link {id}, {link_text(link)}: {status_text(link, status)}"
@@ -23,6 +21,13 @@ pub fn happening_text(happening: Happening) -> Text {
     :crashed(node, true) => "{node_text(node)} crashed in the middle of a write"
     :crashed(node, false) => "{node_text(node)} crashed"
     :restarted(node) => "{node_text(node)} restarted"
+  }
+}
+
+pub fn note_text(note: Note) -> Text {
+  match note.content {
+    :find(label) => "find {note.id}, {label}"
+    :link(link) => "link {note.id}, {link_text(link)}"
   }
 }
 
