@@ -15,6 +15,7 @@ pub type Model {
   entries: List<Jotting> = [],
   has: List<Int> = [0, 0, 0, 0],
   notebooks: List<List<Jotting>> = [[], [], [], []],
+  last_lines: List<Int> = [0, 0, 0, 0],
   down: Set<Int> = Set(),
   pub readonly letters: List<Letter> = [],
 }
@@ -38,9 +39,15 @@ fn Model.lacking(self, node: Int) -> List<Jotting> {
   @notebooks[node].filter(note => not held.has(note.id))
 }
 
+// An id is never given out twice, even if its note was taken back.
+fn Model.next_id(edit self, tablet: Int) -> Text {
+  @last_lines[tablet] += 1
+  "T{tablet}-{@last_lines[tablet]}"
+}
+
 pub fn Model.find(edit self, tablet: Int, label: Str) -> Text {
   @need(tablet)
-  id = "T{tablet}-{@notebooks[tablet].size + 1}"
+  id = @next_id(tablet)
   @notebooks[tablet].push(Jotting { id, words: label })
   "T{tablet} saved find {id}, {label}\n"
 }
@@ -55,9 +62,22 @@ pub fn Model.link(edit self, tablet: Int, from: Text, words: Str, to: Text) -> T
     }
   }
 
-  id = "T{tablet}-{@notebooks[tablet].size + 1}"
+  id = @next_id(tablet)
   @notebooks[tablet].push(Jotting { id, words, ends: [from, to] })
   "T{tablet} saved link {id}, {from} {words} {to}\n"
+}
+
+pub fn Model.undo(edit self, tablet: Int) -> Text {
+  @need(tablet)
+  nothing = Refused { reason: "T{tablet} has nothing to undo" }
+  last = @notebooks[tablet].last() else fail nothing
+  if @entries[..@has[tablet]].has(last) { fail nothing }
+  _ = @notebooks[tablet].pop()
+  if last.ends is [from, to] {
+    "T{tablet} took back link {last.id}, {from} {last.words} {to}\n"
+  } else {
+    "T{tablet} took back find {last.id}, {last.words}\n"
+  }
 }
 
 pub fn Model.send(edit self, tablet: Int) -> Text {

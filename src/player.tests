@@ -606,6 +606,78 @@ test "a link can be taken back although it shows as resolved" {
     """
 }
 
+test "a number that was taken back isn't used again, so no link resolves to the wrong find" {
+  script = """
+    find T1 jar
+    find T2 lid
+    link T2 T2-1 joins T1-1
+    undo T1
+    crash T1
+    restart T1
+    find T1 coin
+    link T1 T1-2 lay with T2-1
+    undo T1
+    find T1 nail
+    settle
+    show T2
+    """
+  expect played(script) == """
+    T1 saved find T1-1, jar
+    T2 saved find T2-1, lid
+    T2 saved link T2-2, T2-1 joins T1-1
+    T1 took back find T1-1, jar
+    T1 crashed
+    T1 restarted
+    T1 saved find T1-2, coin
+    T1 saved link T1-3, T1-2 lay with T2-1
+    T1 took back link T1-3, T1-2 lay with T2-1
+    T1 saved find T1-4, nail
+    settled with 4 entries
+    T2 has 4 entries
+    Finds
+      #1  T1-2  coin
+      #2  T1-4  nail
+      #3  T2-1  lid
+
+    Links
+      T2-2:  T2-1 joins T1-1  PENDING, waiting for T1-1
+
+
+    """
+}
+
+test "a note that was sent before its undo is entered if the request arrives, even late" {
+  script = """
+    find T1 ldi
+    send T1
+    undo T1
+    find T1 lid
+    sync T1
+    deliver m1
+    settle
+    link T1 T1-1 joins T1-2
+    undo T1
+    show T1
+    """
+  expect played(script) == """
+    T1 saved find T1-1, ldi
+    m1: T1 -> registrar: 1 note, has 0
+    T1 took back find T1-1, ldi
+    T1 saved find T1-2, lid
+    T1 has 1 entry
+    m2: registrar -> T1: 2 entries after 0
+    settled with 2 entries
+    line 8 refused: T1-1 isn't a find
+    line 9 refused: T1 has nothing to undo
+    T1 has 2 entries
+    Finds
+      #1  T1-2  lid
+      #2  T1-1  ldi
+
+
+    """
+}
+
 // A player and the model, which are given the same steps and have to print the same.
 data Pair { player: Player = Player.new(3), model: Model = Model.new(), line: Int = 0 }
 
@@ -648,13 +720,21 @@ fn any_id(edit rng: Rng) -> Text { "T{rng.between(1, 4)}-{rng.between(1, 4)}" }
 
 test "any script prints what a plain model does" {
   set_time_limit(120s)
+  undoes = each(false, true)
   for seed in 0..200 {
     var rng = random.new(seed), pair = Pair {}
 
     // Some digs begin with more notes than fit in a request, or in an answer.
     backlog = if seed % 10 == 0 { 270 } else if seed % 10 == 1 { 40 } else { 0 }
     for _ in 0..backlog { pair.check("find T2 bead", model => model.find(2, "bead")) }
-    for _ in 0..200 { pair.check_any_step(edit rng) }
+    for _ in 0..200 {
+      pair.check_any_step(edit rng)
+      if undoes and rng.below(6) == 0 {
+        tablet = rng.between(1, 3)
+        pair.check("undo T{tablet}", model => model.undo(tablet))
+      }
+    }
+
     pair.check("settle", model => model.settle())
     for node in 0..=3 {
       pair.check("show {node_name(node)}", model => model.show(node))
