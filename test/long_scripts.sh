@@ -52,3 +52,33 @@ restart T2'
   steps 100000 'send T1'
   echo 'deliver m1'
 } | play 'm100001: registrar -> T1: 32 entries after 0'
+
+# Each undo has more notes behind it that were taken back already.
+{
+  steps 50000 'find T1 shard'
+  steps 50000 'undo T1'
+  echo settle
+} | play 'settled with 0 entries'
+
+# Two notes are waiting, with a long gap of notes that were taken back between them.
+for step in 'send T1' 'show T1' 'crash T1
+restart T1'; do
+  {
+    echo 'find T1 jar'
+    steps 50000 'find T1 slip
+undo T1'
+    echo 'find T1 lid'
+    steps 50000 "$step"
+    echo settle
+  } | play 'settled with 2 entries'
+done
+
+# Each cut loses the tablet's first note, which was taken back and arrived last.
+{
+  printf 'find T1 slip\nsend T1\nundo T1\n'
+  steps 50000 'find T1 shard'
+  printf 'sync T1\ndeliver m1\nsend T1\ndeliver m3\n'
+  steps 50000 'deliver m4 cut 0
+restart T1'
+  echo 'deliver m4'
+} | play 'T1 has 50,001 entries'
