@@ -27,6 +27,40 @@ pub spec fn lists_standing(standing: [Line], saved: Int, taken_back: Set<Line>) 
   }) and every line in 1..=saved { taken_back.has(line) or standing.has(line) }
 }
 
+// There's only one such list.
+pub proof fn standing_is_decided(a: [Line], b: [Line], saved: Int, taken_back: Set<Line>) {
+  require lists_standing(a, saved, taken_back), lists_standing(b, saved, taken_back)
+
+  claim a == b
+
+  prove every line in a { b.has(line) }
+  prove every line in b { a.has(line) }
+
+  if a.size > 0 {
+    last = a[a.size - 1]
+    prove b.size > 0 and b[b.size - 1] == last
+    standing_is_decided(a[..a.size - 1], b[..b.size - 1], last - 1, taken_back)
+  }
+}
+
+// The line is saved and hasn't been taken back, and every later one has been.
+pub spec fn is_last_standing(line: Int, saved: Int, taken_back: Set<Line>) -> Bool {
+  1 <= line <= saved and not taken_back.has(line) and every later: Line {
+    if line < later <= saved { taken_back.has(later) }
+  }
+}
+
+pub proof fn last_standing_ends_list(notebook: Notebook, line: Line) {
+  claim is_last_standing(line, notebook.saved, notebook.taken_back)
+    == (notebook.standing.last() == line)
+
+  prove every later: Line {
+    if later <= notebook.saved and not notebook.taken_back.has(later) {
+      notebook.standing.has(later) and later <= notebook.standing[notebook.standing.size - 1]
+    }
+  }
+}
+
 // The note is what this tablet has on that line.
 pub spec fn is_written(note: Note, tablet: TabletId, lines: [Content]) -> Bool {
   note.id.tablet == tablet
@@ -114,6 +148,12 @@ pub fn Notebook.unsaved(self) -> [Content] { @lines[@saved..] }
 
 // Says that everything in `unsaved` is now on disk.
 pub fn Notebook.mark_saved(edit self) {
+  claim @standing.size == old @standing.size + (@lines.size - old @saved)
+  claim (old @standing).is_prefix_of(@standing)
+  claim every at in (old @standing.size)..@standing.size {
+    @standing[at] == old @saved + (at - old @standing.size) + 1
+  }
+
   for i in @saved..@lines.size { @standing.push(i + 1) }
   @saved = @lines.size
 }

@@ -82,6 +82,11 @@ fn Player.play(edit self, step: Step) -> Text {
     (old self).reaches(step, id) or @site.stations[id].disk.entries == before.disk.entries
   }
 
+  // Only a tablet's own `undo` changes which of its notes are taken back.
+  claim every id, before in old @site.stations {
+    step == :undo(id) or @site.stations[id].disk.taken_back == before.disk.taken_back
+  }
+
   match step {
     :write(id, content) => @write(id, content) + "\n"
     :undo(id) => @undo(id) + "\n"

@@ -2,8 +2,8 @@
 // happen. Nothing here says when or in what order, which is up to a simulation or a test.
 import ./catalog { Entry, is_sound }
 import ./messages { Answer, Request, Stub, is_excerpt }
-import ./notebook { is_acceptable, is_written }
-import ./notes { Content, Note, NoteId, TabletId }
+import ./notebook { is_acceptable, is_last_standing, is_written, last_standing_ends_list }
+import ./notes { Content, Line, Note, NoteId, TabletId }
 import ./registrar { Registrar, Waiter, is_next_page }
 import ./tablet { Files, Tablet, holds, is_next_request, news }
 
@@ -62,6 +62,11 @@ pub type Site {
     }
   }
 
+  // Only a note that was saved is ever taken back.
+  claim every _, station in @stations {
+    every line in station.disk.taken_back { line <= station.disk.lines.size }
+  }
+
   // What a node takes to be saved is just what's on its disk.
   claim if @registrar is some(registrar) { registrar.catalog.entries[..registrar.saved] == @ledger }
   claim every id, station in @stations {
@@ -93,18 +98,48 @@ pub type Site {
     }
   }
 
+  // Whatever happens, a note that was taken back stays so.
+  claim every method {
+    every id, before in old @stations {
+      @stations.get(id) is some(after)
+        and every line in before.disk.taken_back { after.disk.taken_back.has(line) }
+    }
+  }
+
+  // And if it hadn't left its tablet, it never does.
+  claim every method {
+    every id: NoteId {
+      if is_taken_back(id, old @stations) and has_left(id, self) { has_left(id, old self) }
+    }
+  }
+
+spec fn is_taken_back(id: NoteId, stations: Map<TabletId, Station>) -> Bool {
+  stations.get(id.tablet) is some(station) and station.disk.taken_back.has(id.line)
+}
+
+// The note is in a request that's in flight, or the registrar has it in memory or on disk.
+spec fn has_left(id: NoteId, site: Site) -> Bool {
+  (any _, message in site.network.in_flight {
+    message is :request(request) and any note in request.notes { note.id == id }
+  })
+    or (site.registrar is some(registrar)
+      and is_entered(id.tablet, id.line, registrar.catalog.entries))
+    or is_entered(id.tablet, id.line, site.ledger)
+}
+
 // The note is on the disk of the tablet that its id names, on the line that its id names.
 pub spec fn is_genuine(note: Note, stations: Map<TabletId, Station>) -> Bool {
   stations.get(note.id.tablet) is some(station)
     and is_written(note, note.id.tablet, station.disk.lines)
 }
 
-// Every assignment and note that was saved still is.
+// Every assignment, note and undo that was saved still is.
 pub spec fn keeps_saved(before: Site, after: Site) -> Bool {
   before.ledger.is_prefix_of(after.ledger) and every id, was in before.stations {
     after.stations.get(id) is some(station)
       and was.disk.lines.is_prefix_of(station.disk.lines)
       and was.disk.entries.is_prefix_of(station.disk.entries)
+      and every line in was.disk.taken_back { station.disk.taken_back.has(line) }
   }
 }
 
@@ -166,8 +201,42 @@ pub fn Site.write(edit self, id: TabletId, content: Content) {
 
 // A recorder takes back the last note, if the tablet lets them. That and its save are one step.
 pub fn Site.undo(edit self, id: TabletId) -> Note? {
+  // It takes back the last note that stands, and no other.
+  claim if result is some(note) {
+    (before, after) = ((old @stations)[id].disk, @stations[id].disk)
+    note.id.tablet == id
+      and is_genuine(note, @stations)
+      and is_last_standing(note.id.line, before.lines.size, before.taken_back)
+      and every line: Line {
+        after.taken_back.has(line) == (before.taken_back.has(line) or line == note.id.line)
+      }
+  }
+
+  // It does so just if there's such a note, and the tablet's catalog lacks it.
+  claim if (old @stations)[id].running is some(tablet) {
+    every line: Line {
+      if is_last_standing(line, tablet.notebook.saved, tablet.notebook.taken_back) {
+        (result is none) == is_entered(id, line, tablet.catalog.entries)
+      }
+    }
+  }
+
+  // All else is as it was.
+  claim if result is none { identical(self, old self) }
+  claim @stations[id].disk.lines == (old @stations)[id].disk.lines
+  claim @stations[id].disk.entries == (old @stations)[id].disk.entries
+  claim changes_only(id, old @stations, @stations)
+  claim identical(self, Site { ..old self, stations: @stations })
+
   edit station = @stations[id]
   edit tablet = station.running else panic("a tablet that's down can't undo")
+  prove every line: Line {
+    is_last_standing(line, tablet.notebook.saved, tablet.notebook.taken_back)
+      == (tablet.notebook.standing.last() == line)
+  } by {
+    last_standing_ends_list(tablet.notebook, line)
+  }
+
   note = try tablet.undo()
   station.disk.taken_back.add(note.id.line)
   note

@@ -3,7 +3,7 @@
 // line that `undo` takes back before it does anything else.
 import ./catalog { Catalog, Entry, entries_decide, is_sound }
 import ./messages { Answer, Request, max_upload_notes }
-import ./notebook { Notebook, is_written }
+import ./notebook { Notebook, is_written, standing_is_decided }
 import ./notes { Content, Line, Note, TabletId }
 import ./schedule { Schedule }
 
@@ -89,6 +89,12 @@ pub fn Tablet.restarted(take self, disk: Files, now: Duration) -> Tablet {
   }
 
   notebook = @notebook.reopened(disk.lines.size)
+  proof standing_is_decided(
+    notebook.standing,
+    Notebook.open(notebook.tablet, disk.lines, disk.taken_back).standing,
+    disk.lines.size,
+    disk.taken_back,
+  )
   catalog = @catalog.rewound(disk.entries.size)
   confirmed = count_confirmed(notebook, catalog, known)
   Tablet {
@@ -190,6 +196,11 @@ pub fn Tablet.next_request(edit self, now: Duration) -> Request? {
     every note in request.notes {
       is_written(note, @notebook.tablet, @notebook.lines[..@notebook.saved])
     }
+  }
+
+  // Nor does one that was taken back.
+  claim if result is some(request) {
+    every note in request.notes { not @notebook.taken_back.has(note.id.line) }
   }
 
   // It leaves out nothing that it should upload or ask for.
