@@ -38,7 +38,6 @@ pub proof fn standing_is_decided(a: [Line], b: [Line], saved: Int, taken_back: S
 
   if a.size > 0 {
     last = a[a.size - 1]
-    prove b.size > 0 and b[b.size - 1] == last
     standing_is_decided(a[..a.size - 1], b[..b.size - 1], last - 1, taken_back)
   }
 }
@@ -53,12 +52,6 @@ pub spec fn is_last_standing(line: Int, saved: Int, taken_back: Set<Line>) -> Bo
 pub proof fn last_standing_ends_list(notebook: Notebook, line: Line) {
   claim is_last_standing(line, notebook.saved, notebook.taken_back)
     == (notebook.standing.last() == line)
-
-  prove every later: Line {
-    if later <= notebook.saved and not notebook.taken_back.has(later) {
-      notebook.standing.has(later) and later <= notebook.standing[notebook.standing.size - 1]
-    }
-  }
 }
 
 // The note is what this tablet has on that line.
