@@ -99,37 +99,39 @@ The nodes' rules are src/tablet.stet and src/registrar.stet, which do no input o
 
 ## What's proved
 
-**Nothing goes wrong,** for any number of tablets, and any order of saves, undos, losses, delays, repeats, crashes and restarts:
+**Numbers and links stay right,** for any number of tablets, and any order of saves, undos, losses, delays, repeats, crashes and restarts:
 
-- A find has at most one permanent number, no two finds share one, and a saved assignment never changes.
+- A find has at most one permanent number, no two finds share one, and a saved assignment never changes. An object that's recorded twice counts as two finds.
 - Every permanent number that a tablet holds, or that's on its way to one, is on the registrar's disk. So no two tablets ever disagree about a find.
 - A saved provisional number always means the same note, and that note is what the registrar enters under it.
-- A tablet takes every find. It refuses a link just when both ends are the same, or an end is a line of its own that isn't a saved find or was taken back.
-- An undo takes back the last note that's still saved, just if the tablet's catalog lacks it, and changes no other note.
-- A note that was taken back stays so, even after a restart, and its tablet puts it in no new request. So it only reaches the catalog if it had left the tablet already.
+- A tablet takes every find. It refuses a link just when both ends are the same, or an end is one of its own numbers that isn't a saved find or was taken back.
+- An undo takes back the tablet's last remaining note, unless the tablet's catalog has it. It changes no other note.
+- A note that was taken back stays so, even after a restart, and its tablet puts it in no new request. If it was never sent, it never reaches the catalog. If it was, the undo doesn't stop it from being entered for good.
 - A link is pending just as long as the catalog lacks one of the very finds that it names. Then it has their numbers, and keeps them as the catalog grows.
 - A tablet counts as in sync just when it's running with nothing left to save, it holds the whole catalog, and every note that it saved and hasn't taken back is in there.
-- A node can restart from whatever a crash left on its disk. To save time, the site cuts a crashed node's memory back to its disk and doesn't read that again, which gives the very same node.
+- A node can restart from whatever a crash left on its disk. It then knows just what's on that disk.
 
 **The tablets get in sync,** from any state that those faults can leave:
 
-- A tablet that's behind, and has nothing left to save, learns at least one more entry from each exchange that gets through: its call, the registrar's save, and the answer. No crash takes back an entry that it has saved, and the catalog never has more entries than the tablets have saved notes.
-- So if the nodes restart, the recorders stop and the tablets in range take turns to make exchanges, that comes to an end with all of them in sync (src/settling.stet).
-- Exchanges may overlap. Say that a tablet is behind, has nothing left to save, and calls. Whatever else is written, saved, taken back, sent, repeated or delivered meanwhile, it has more of the catalog once the registrar has answered it and its messages have all landed, provided that nothing is lost and no node crashes (src/overlap.stet).
+- A tablet that's behind, and has nothing left to save, learns at least one more entry from each exchange that gets through: its call, the registrar's save, and the answer. No crash loses an entry that it has saved. The catalog never has more entries than the notebooks have notes, counting those that were taken back.
+- So if the nodes restart, the recorders stop and the tablets in range take turns to make exchanges, those tablets all end up in sync (src/settling.stet).
+- Exchanges may overlap. Say that a tablet is behind, has nothing left to save, and calls. Once the registrar has answered it and its messages have all landed, it has more of the catalog. Anything may happen meanwhile, except a lost message or a crash (src/overlap.stet).
 - A tablet is due to call as soon as it starts or saves a note, and again 1 to 30 seconds after each call. An answer only puts that off if nothing is left to upload, and then until 5 seconds after the last call. So no number of late answers can keep it from calling.
 
 **A script can't break any of that,** since it plays on the same site, and its `sync` and `settle` are the proved ones. Also:
 
-- After every step, each running node's catalog and notebook are just what's on its disk, and nothing that was saved has changed.
-- A note is only taken back by an `undo` on its own tablet. That `show` then leaves the note out is only tested.
-- A tablet's catalog only grows when an answer to it is delivered, when it syncs, or in a `settle`. That `show` prints from that catalog alone is only tested.
+- After every step, each running node's catalog and notebook are just what's on its disk. No step changes or loses a saved entry or note, except that an `undo` marks a note as taken back.
+- A note is only taken back by an `undo` on its own tablet.
+- A tablet's catalog only grows when an answer to it is delivered, when it syncs, or in a `settle`.
 - A refused step, or a `show`, changes nothing.
 
 **Where the proofs stop:**
 
 - They're about the simulated site, where a disk keeps what it has saved, a crash keeps the first few notes of a write and never half of one, and messages aren't corrupted or forged.
+- They're about what the nodes hold, and not what's printed. That `show` prints from one node's catalog alone, and leaves out a note that was taken back unless that catalog has it, is only tested. So is that each step of a script does what it says.
+- Apart from the exchanges of `sync` and `settle`, they don't rule out a panic, which would stop the program.
 - A save is one step, which puts all that the node holds on its disk. With a real disk, a node would have to hold back new notes and messages while it writes. An undo and its save are one step too, on a tablet with no unsaved note, so no crash falls between them.
-- They say that enough exchanges lead to sync, and not how long that takes. The end is proved for tablets that take turns. For exchanges that overlap, only the progress of each call is, and not that the registrar ever finds a moment to answer.
+- They say that enough exchanges lead to sync, and not how long that takes. Reaching sync is proved for tablets that take turns. Where exchanges overlap, it's only proved that an answered call makes progress, and not that the registrar ever finds a moment to answer.
 - A random run doesn't use src/settling.stet, and nothing runs src/overlap.stet but its test. They call the same methods of `Site` that the simulation does.
 - They assume that memory doesn't run out, and that fewer than 2^63 messages are sent.
 
