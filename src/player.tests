@@ -678,6 +678,123 @@ test "a note that was sent before its undo is entered if the request arrives, ev
     """
 }
 
+test "a note that the registrar has can't be taken back, though its answer hasn't come" {
+  script = """
+    find T1 jra
+    send T1
+    deliver m1
+    undo T1
+    find T1 lid
+    link T1 T1-2 joins T1-1
+    settle
+    undo T1
+    show T1
+    """
+  expect played(script) == """
+    T1 saved find T1-1, jra
+    m1: T1 -> registrar: 1 note, has 0
+    m2: registrar -> T1: 1 entry after 0
+    line 4 refused: T1-1 has been sent
+    T1 saved find T1-2, lid
+    T1 saved link T1-3, T1-2 joins T1-1
+    settled with 3 entries
+    line 8 refused: T1 has nothing to undo
+    T1 has 3 entries
+    Finds
+      #1  T1-1  jra
+      #2  T1-2  lid
+
+    Links
+      T1-3:  T1-2 joins T1-1  #2 joins #1
+
+
+    """
+}
+
+test "a note that was sent can't be taken back, delivered or not, even after a restart" {
+  script = """
+    find T1 jar
+    find T1 lid
+    sync T1
+    link T1 T1-2 joins T1-1
+    send T1
+    undo T1
+    crash T1
+    undo T1
+    restart T1
+    find T1 bsae
+    undo T1
+    undo T1
+    deliver m1
+    deliver m2 cut 0
+    restart T1
+    undo T1
+    deliver m2
+    undo T1
+    show T1
+    """
+  expect played(script) == """
+    T1 saved find T1-1, jar
+    T1 saved find T1-2, lid
+    T1 has 2 entries
+    T1 saved link T1-3, T1-2 joins T1-1
+    m1: T1 -> registrar: 1 note, has 2
+    line 6 refused: T1-3 has been sent
+    T1 crashed
+    line 8 refused: T1 is down
+    T1 restarted
+    T1 saved find T1-4, bsae
+    T1 took back find T1-4, bsae
+    line 12 refused: T1-3 has been sent
+    m2: registrar -> T1: 1 entry after 2
+    T1 crashed in the middle of a write
+    T1 restarted
+    line 16 refused: T1-3 has been sent
+    T1 has 3 entries
+    line 18 refused: T1 has nothing to undo
+    T1 has 3 entries
+    Finds
+      #1  T1-1  jar
+      #2  T1-2  lid
+
+    Links
+      T1-3:  T1-2 joins T1-1  #2 joins #1
+
+
+    """
+}
+
+test "a note that didn't fit in any request can still be taken back" {
+  var script = ""
+  for n in 1..=34 { script.add("find T1 tessera {n}\n") }
+  script.add("""
+    send T1
+    crash T1
+    restart T1
+    undo T1
+    undo T1
+    undo T1
+    find T1 key
+    send T1
+    undo T1
+    deliver m2
+    settle
+    """)
+  expect played(script).lines()[34..] == [
+    "m1: T1 -> registrar: 32 notes, has 0",
+    "T1 crashed",
+    "T1 restarted",
+    "T1 took back find T1-34, tessera 34",
+    "T1 took back find T1-33, tessera 33",
+    "line 40 refused: T1-32 has been sent",
+    "T1 saved find T1-35, key",
+    "m2: T1 -> registrar: 32 notes, has 0",
+    "T1 took back find T1-35, key",
+    "m3: registrar -> T1: 32 entries after 0",
+    "settled with 32 entries",
+  ]
+}
+
 // A player and the model, which are given the same steps and have to print the same.
 data Pair { player: Player = Player.new(3), model: Model = Model.new(), line: Int = 0 }
 
