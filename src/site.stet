@@ -67,6 +67,11 @@ pub type Site {
     every line in station.disk.taken_back { line <= station.disk.lines.size }
   }
 
+  // A note that was taken back is in no catalog, and isn't on its way to one.
+  claim every id: NoteId {
+    if is_taken_back(id, @stations) { not has_left(id, @network, @registrar, @ledger) }
+  }
+
   // What a node takes to be saved is just what's on its disk.
   claim if @registrar is some(registrar) { registrar.catalog.entries[..registrar.saved] == @ledger }
   claim every id, station in @stations {
@@ -106,25 +111,17 @@ pub type Site {
     }
   }
 
-  // And if it hadn't left its tablet, it never does.
-  claim every method {
-    every id: NoteId {
-      if is_taken_back(id, old @stations) and has_left(id, self) { has_left(id, old self) }
-    }
-  }
-
 spec fn is_taken_back(id: NoteId, stations: Map<TabletId, Station>) -> Bool {
   stations.get(id.tablet) is some(station) and station.disk.taken_back.has(id.line)
 }
 
 // The note is in a request that's in flight, or the registrar has it in memory or on disk.
-spec fn has_left(id: NoteId, site: Site) -> Bool {
-  (any _, message in site.network.in_flight {
+spec fn has_left(id: NoteId, network: Network, registrar: Registrar?, ledger: [Entry]) -> Bool {
+  (any _, message in network.in_flight {
     message is :request(request) and any note in request.notes { note.id == id }
   })
-    or (site.registrar is some(registrar)
-      and is_entered(id.tablet, id.line, registrar.catalog.entries))
-    or is_entered(id.tablet, id.line, site.ledger)
+    or (registrar is some(running) and is_entered(id.tablet, id.line, running.catalog.entries))
+    or is_entered(id.tablet, id.line, ledger)
 }
 
 // The note is on the disk of the tablet that its id names, on the line that its id names.
