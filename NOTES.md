@@ -1,8 +1,7 @@
 # Notes
 
 ## Open questions about the spec
-- Should an `undo` free the note's number? The ticket has the tablet carry on "as though the note had never been entered", but rule 4 outranks that: the number may be on a bag, or in another tablet's link. So after T1-2 is taken back, the next note is T1-3. A link's number isn't freed either. A tablet keeps no record of what it has sent, and a new note under a number that the registrar already has would never be entered (rule 6).
-- What should become of a note that was sent before it was taken back? The ticket allows the `undo` until the tablet's catalog has the note, but nothing calls a request back. If that request is or was delivered, the note is entered, and a find keeps its permanent number (rule 1). Every node then lists it with the rest of the catalog, its own tablet too (rule 6), though that tablet still refuses a link to it. The other way would be to refuse the `undo` once the note has been sent.
+None.
 
 ## Rules that must always hold
 1. However often my find is uploaded, it has one permanent number, and keeps it.
@@ -16,6 +15,7 @@
 9. A step of a script that's refused, or a `show`, changes nothing.
 10. An `undo` takes back one note, and leaves every other note as it was.
 11. A restart doesn't bring back a note that was taken back.
+12. A note that was taken back never reaches any catalog, whatever is delivered or restarted.
 
 ## Other rules that a user would notice
 - Every tablet copies the whole catalog, so once the network settles it knows every find.
@@ -27,7 +27,8 @@
 - A tablet can't tell an old answer from a new one. So if it has nothing to upload, a late "that's all" can put off a retry, or the next page, until 5 seconds after its last call.
 - A tablet refuses a link from a find to itself, or to a line of its own that isn't a saved find or was taken back. It can't check another tablet's number, which has no check digit, so a mistyped one waits for whichever find has that number, perhaps for good.
 - A link is pending until both its finds have permanent numbers, even if both are on the tablet that noted it. That tablet shows it as resolved once its catalog has both, even if the link itself hasn't been uploaded.
-- Another tablet's link to a find that was taken back stays pending for good, unless the find had been sent and arrives.
+- A refused `undo` gives the first reason that applies: the tablet is down, it has nothing to undo because no note is left or its catalog has the last one, or that note has been sent.
+- Another tablet's link to a find that was taken back stays pending for good.
 - In a run, a link joins the newest bag and an older one, either way round, and is noted on any tablet, which may have neither find.
 - The report counts a link as early if it's ahead of one of its finds in the catalog, or that find never came. If one write saved both, it was never shown as pending.
 - The same link noted twice is listed twice. Notes can't be edited, and nothing is removed from the catalog.

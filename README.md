@@ -46,7 +46,7 @@ Here the third tablet never comes into range, so the links to its finds stay pen
 |-|-|
 | `find T1 LABEL` | Records a find, labeled with the rest of the line. |
 | `link T1 T1-1 joins T2-1` | Records a link, which may also say `lay with` or `lay inside`. An end may be on a tablet outside this dig. |
-| `undo T1` | Takes back the tablet's last note, even offline, unless its catalog has it. Another takes back the one before. The note's number isn't used again, and a request that already has the note can still get it entered. |
+| `undo T1` | Takes back the tablet's last note, even offline, unless any request has carried it, delivered or not. Another takes back the one before. The note's number isn't used again. |
 | `send T1` | Makes the tablet's next request, due or not. Messages are named m1, m2 and so on. |
 | `deliver m1` | Hands over that message as it was sent, however late or often. A request's answer is a new message. |
 | `deliver m1 cut K` | Crashes the receiver as it saves. Only the first K entries that are new to it survive, and nothing is answered. |
@@ -91,7 +91,7 @@ A step that can't be done is refused, and play goes on. A script exits with 0, r
 
 - **Provisional numbers.** A find or a link is a *note* in its tablet's notebook. `T2-7` is line 7 on tablet 2. It's only shown or uploaded once that line is on disk, so a restart can't give it to anything else. A note that's taken back keeps its line, which is marked on the disk, and no longer counts as saved.
 - **Permanent numbers.** The registrar appends each note that it hasn't seen to the *catalog*, and gives a find the next number. It answers only when the catalog is on disk.
-- **Syncing.** A request carries a tablet's waiting notes and says how much of the catalog it has. The answer is the next part of the catalog. A tablet uploads a note until it sees it there.
+- **Syncing.** A request carries a tablet's waiting notes and says how much of the catalog it has. The answer is the next part of the catalog. A tablet uploads its notes oldest first, each until it sees it there. It saves how far it has sent before a request leaves, so that even after a restart it takes back no note that may yet arrive.
 - **Retries.** A tablet retries after 1 second, doubling up to 30, and never gives up. When it's up to date it polls every 5 seconds.
 - **Links.** A link names its finds by provisional number, never by label. It's pending until the catalog has both.
 
@@ -105,8 +105,8 @@ The nodes' rules are src/tablet.stet and src/registrar.stet, which do no input o
 - Every permanent number that a tablet holds, or that's on its way to one, is on the registrar's disk. So no two tablets ever disagree about a find.
 - A saved provisional number always means the same note, and that note is what the registrar enters under it.
 - A tablet takes every find. It refuses a link just when both ends are the same, or an end is one of its own numbers that isn't a saved find or was taken back.
-- An undo takes back the tablet's last remaining note, unless the tablet's catalog has it. It changes no other note.
-- A note that was taken back stays so, even after a restart, and its tablet puts it in no new request. If it was never sent, it never reaches the catalog. If it was, the undo doesn't stop it from being entered for good.
+- An undo takes back the tablet's last remaining note, unless the tablet's catalog has it, or the tablet has marked it as sent. It changes no other note.
+- A note that was taken back stays so, even after a restart, and is never in any catalog, or in a request that's on its way.
 - A link is pending just as long as the catalog lacks one of the very finds that it names. Then it has their numbers, and keeps them as the catalog grows.
 - A tablet counts as in sync just when it's running with nothing left to save, it holds the whole catalog, and every note that it saved and hasn't taken back is in there.
 - A node can restart from whatever a crash left on its disk. It then knows just what's on that disk.
@@ -128,9 +128,9 @@ The nodes' rules are src/tablet.stet and src/registrar.stet, which do no input o
 **Where the proofs stop:**
 
 - They're about the simulated site, where a disk keeps what it has saved, a crash keeps the first few notes of a write and never half of one, and messages aren't corrupted or forged.
-- They're about what the nodes hold, and not what's printed. That `show` prints from one node's catalog alone, and leaves out a note that was taken back unless that catalog has it, is only tested. So is that each step of a script does what it says.
+- They're about what the nodes hold, and not what's printed. That `show` prints from one node's catalog alone, and leaves out a note that was taken back, is only tested. So is that each step of a script does what it says.
 - Apart from the exchanges of `sync` and `settle`, they don't rule out a panic, which would stop the program.
-- A save is one step, which puts all that the node holds on its disk. With a real disk, a node would have to hold back new notes and messages while it writes. An undo and its save are one step too, on a tablet with no unsaved note, so no crash falls between them.
+- A save is one step, which puts all that the node holds on its disk. With a real disk, a node would have to hold back new notes and messages while it writes. An undo and its save are one step too, on a tablet with no unsaved note, so no crash falls between them. So are a call and the save of how far the tablet has sent.
 - They say that enough exchanges lead to sync, and not how long that takes. Reaching sync is proved for tablets that take turns. Where exchanges overlap, it's only proved that an answered call makes progress, and not that the registrar ever finds a moment to answer.
 - A random run doesn't use src/settling.stet, and nothing runs src/overlap.stet but its test. They call the same methods of `Site` that the simulation does.
 - They assume that memory doesn't run out, and that fewer than 2^63 messages are sent.
@@ -142,6 +142,7 @@ The nodes' rules are src/tablet.stet and src/registrar.stet, which do no input o
 - That the simulation really makes each kind of fault, and links that wait for their first find, their second or both.
 - The options, and the printed report and trace.
 - How a script is read, which steps are refused and why, which message a name stands for, and what each step does and prints. Random scripts are compared with a plain model (src/model.tests).
+- That a note is only marked as sent if a request has carried it.
 - That a long script is quick (test/long_scripts.sh).
 - The exit codes. No real run is known to fail, so the tests of exit code 1 run the command on simulations that they have spoiled.
 

@@ -72,6 +72,10 @@ pub fn Model.undo(edit self, tablet: Int) -> Text {
   nothing = Refused { reason: "T{tablet} has nothing to undo" }
   last = @notebooks[tablet].last() else fail nothing
   if @entries[..@has[tablet]].has(last) { fail nothing }
+  if @letters.any(letter => letter is :request(_, _, notes) and notes.has(last)) {
+    fail Refused { reason: "{last.id} has been sent" }
+  }
+
   _ = @notebooks[tablet].pop()
   if last.ends is [from, to] {
     "T{tablet} took back link {last.id}, {from} {last.words} {to}\n"

@@ -1,7 +1,7 @@
 // One tablet's own notes. A note's id is the tablet's id and its line in the notebook, and nobody
 // learns that id until the line is on disk. So a restart needs no counter, and can only reuse a
-// line that nobody has seen. A note that's taken back keeps its line, as its id may be on a bag, in
-// another tablet's link or on its way to the registrar.
+// line that nobody has seen. A note that's taken back keeps its line, as its id may be on a bag or
+// in another tablet's link.
 import ./notes { Content, Line, Link, Note, NoteId, TabletId }
 
 pub type Refusal = links_to_itself | no_such_find(NoteId)

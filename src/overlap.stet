@@ -83,7 +83,7 @@ fn take_step(edit site: Site, step: Step, now: Duration) {
     }
     :undo(id) => if site.stations.get(id)?.running is some(tablet)
         and tablet.notebook.unsaved().is_empty() {
-      _ = site.undo(id)
+      _ = site.undo(id) catch _ {}
     }
     :call(id) => if site.stations.has(id) { _ = site.call(id, now) }
     :save_tablet(id) => if site.stations.has(id) { _ = site.save_tablet(id, now) }

@@ -7,7 +7,7 @@ import ./report { catalog_text }
 import ./script { Step }
 import ./settling
 import ./site { PacketId, Site, is_idle, keeps_saved }
-import ./tablet { Tablet }
+import ./tablet { Tablet, UndoRefusal }
 import ./trace { envelope_text, happening_text, node_text, note_text }
 
 // A tablet's timer decides nothing in a script, so any time will do.
@@ -19,7 +19,7 @@ pub type Refusal =
   | down(Node)
   | running(Node)
   | bad_link(notebook.Refusal)
-  | nothing_to_undo(TabletId)
+  | bad_undo(TabletId, UndoRefusal)
 
 pub fn Refusal.reason(self) -> Text {
   match self {
@@ -28,7 +28,8 @@ pub fn Refusal.reason(self) -> Text {
     :running(node) => "{node_text(node)} is running"
     :bad_link(:links_to_itself) => "a find can't link to itself"
     :bad_link(:no_such_find(id)) => "{id} isn't a find"
-    :nothing_to_undo(id) => "T{id} has nothing to undo"
+    :bad_undo(id, :nothing_to_undo) => "T{id} has nothing to undo"
+    :bad_undo(_, :already_sent(note)) => "{note} has been sent"
   }
 }
 
@@ -125,7 +126,7 @@ fn Player.write(edit self, id: TabletId, content: Content) -> Text {
 
 fn Player.undo(edit self, id: TabletId) -> Text {
   @refuse_if_down(:tablet(id))
-  note = @site.undo(id) else fail Refusal.nothing_to_undo(id)
+  note = @site.undo(id) catch reason { fail Refusal.bad_undo(id, reason) }
   "T{id} took back {note_text(note)}"
 }
 

@@ -646,7 +646,7 @@ test "a number that was taken back isn't used again, so no link resolves to the 
     """
 }
 
-test "a note that was sent before its undo is entered if the request arrives, even late" {
+test "a note whose request is still on its way stays saved, and is entered once" {
   script = """
     find T1 ldi
     send T1
@@ -662,17 +662,17 @@ test "a note that was sent before its undo is entered if the request arrives, ev
   expect played(script) == """
     T1 saved find T1-1, ldi
     m1: T1 -> registrar: 1 note, has 0
-    T1 took back find T1-1, ldi
+    line 3 refused: T1-1 has been sent
     T1 saved find T1-2, lid
-    T1 has 1 entry
+    T1 has 2 entries
     m2: registrar -> T1: 2 entries after 0
     settled with 2 entries
-    line 8 refused: T1-1 isn't a find
-    line 9 refused: T1 has nothing to undo
+    T1 saved link T1-3, T1-1 joins T1-2
+    T1 took back link T1-3, T1-1 joins T1-2
     T1 has 2 entries
     Finds
-      #1  T1-2  lid
-      #2  T1-1  ldi
+      #1  T1-1  ldi
+      #2  T1-2  lid
 
 
     """

@@ -72,6 +72,12 @@ pub type Site {
     if is_taken_back(id, @stations) { not has_left(id, @network, @registrar, @ledger) }
   }
 
+  // A tablet's disk knows of every note that has left it, and counts no unwritten line as sent.
+  claim every id: NoteId {
+    if has_left(id, @network, @registrar, @ledger) { is_marked_sent(id, @stations) }
+  }
+  claim every _, station in @stations { station.disk.last_sent <= station.disk.lines.size }
+
   // What a node takes to be saved is just what's on its disk.
   claim if @registrar is some(registrar) { registrar.catalog.entries[..registrar.saved] == @ledger }
   claim every id, station in @stations {
@@ -79,6 +85,7 @@ pub type Site {
       tablet.notebook.tablet == id
         and tablet.notebook.lines[..tablet.notebook.saved] == station.disk.lines
         and tablet.notebook.taken_back == station.disk.taken_back
+        and tablet.last_sent == station.disk.last_sent
         and tablet.catalog.entries[..tablet.saved_entries] == station.disk.entries
     }
   }
@@ -113,6 +120,10 @@ pub type Site {
 
 spec fn is_taken_back(id: NoteId, stations: Map<TabletId, Station>) -> Bool {
   stations.get(id.tablet) is some(station) and station.disk.taken_back.has(id.line)
+}
+
+spec fn is_marked_sent(id: NoteId, stations: Map<TabletId, Station>) -> Bool {
+  stations.get(id.tablet) is some(station) and id.line <= station.disk.last_sent
 }
 
 // The note is in a request that's in flight, or the registrar has it in memory or on disk.
@@ -150,11 +161,12 @@ pub spec fn changes_only(
   }
 }
 
-// The tablet is as it was, apart from its timer, and from having these new entries in its memory.
+// The tablet is as it was, apart from its timer, how far it has sent, and having these new entries
+// in its memory.
 pub spec fn has_learned(before: Station, after: Station, entries: [Entry]) -> Bool {
   before.running is some(was)
     and after.running is some(tablet)
-    and after.disk == before.disk
+    and after.disk == Files { ..before.disk, last_sent: after.disk.last_sent }
     and tablet.notebook.lines == was.notebook.lines
     and tablet.catalog.entries == was.catalog.entries + entries
 }
@@ -197,29 +209,29 @@ pub fn Site.write(edit self, id: TabletId, content: Content) {
 }
 
 // A recorder takes back the last note, if the tablet lets them. That and its save are one step.
-pub fn Site.undo(edit self, id: TabletId) -> Note? {
+pub fn Site.undo(edit self, id: TabletId) -> Note {
   // It takes back the last note that stands, and no other.
-  claim if result is some(note) {
+  claim if succeeds {
     (before, after) = ((old @stations)[id].disk, @stations[id].disk)
-    note.id.tablet == id
-      and is_genuine(note, @stations)
-      and is_last_standing(note.id.line, before.lines.size, before.taken_back)
+    result.id.tablet == id
+      and is_genuine(result, @stations)
+      and is_last_standing(result.id.line, before.lines.size, before.taken_back)
       and every line: Line {
-        after.taken_back.has(line) == (before.taken_back.has(line) or line == note.id.line)
+        after.taken_back.has(line) == (before.taken_back.has(line) or line == result.id.line)
       }
   }
 
-  // It does so just if there's such a note, and the tablet's catalog lacks it.
+  // It does so just if there's such a note, the tablet's catalog lacks it, and it hasn't been sent.
   claim if (old @stations)[id].running is some(tablet) {
     every line: Line {
       if is_last_standing(line, tablet.notebook.saved, tablet.notebook.taken_back) {
-        (result is none) == is_entered(id, line, tablet.catalog.entries)
+        fails == (is_entered(id, line, tablet.catalog.entries) or line <= tablet.last_sent)
       }
     }
   }
 
   // All else is as it was.
-  claim if result is none { identical(self, old self) }
+  claim if fails { identical(self, old self) }
   claim @stations[id].disk.lines == (old @stations)[id].disk.lines
   claim @stations[id].disk.entries == (old @stations)[id].disk.entries
   claim changes_only(id, old @stations, @stations)
@@ -234,12 +246,12 @@ pub fn Site.undo(edit self, id: TabletId) -> Note? {
     last_standing_ends_list(tablet.notebook, line)
   }
 
-  note = try tablet.undo()
+  note = tablet.undo()
   station.disk.taken_back.add(note.id.line)
   note
 }
 
-// A tablet calls the registrar, if it's time to.
+// A tablet calls the registrar, if it's time to. That and saving how far it has sent are one step.
 pub fn Site.call(edit self, id: TabletId, now: Duration) -> PacketId? {
   claim (result is not none)
     == ((old @stations)[id].running is some(tablet) and now >= tablet.due())
@@ -252,8 +264,10 @@ pub fn Site.call(edit self, id: TabletId, now: Duration) -> PacketId? {
     has_learned((old @stations)[id], @stations[id], [])
   }
 
-  edit tablet = @stations[id].running else return none
+  edit station = @stations[id]
+  edit tablet = station.running else return none
   request = try tablet.next_request(now)
+  station.disk.last_sent = tablet.last_sent
   @network.send(:request(request))
 }
 
@@ -376,6 +390,7 @@ pub fn Site.save_tablet(edit self, id: TabletId, now: Duration) -> List<Note> {
       lines: tablet.notebook.lines,
       entries: tablet.catalog.entries,
       taken_back: tablet.notebook.taken_back,
+      last_sent: tablet.last_sent,
     }
       and result.size == tablet.notebook.lines.size - tablet.notebook.saved
       and every i, note in result { note.id.line == tablet.notebook.saved + i + 1 }

@@ -87,17 +87,18 @@ test "a link that arrives first is pending everywhere, through crashes, until it
   }
 }
 
-test "an upload from before an undo can't be taken for a later find" {
+test "a note can't be taken back once it's uploaded, even if the request is lost" {
   var dig = Dig {}
   slip = dig.record(1, :find("slip"))
   late = dig.call(1) else panic("the tablet is up")
-  expect dig.site.undo(1)?.id == slip
+  is_lost = each(false, true)
+  if is_lost { dig.site.lose(late) }
   dig.site.crash_tablet(1, 0, 0)
   dig.site.restart_tablet(1, dig.now)
-  expect dig.site.is_in_sync(1)
+  expect dig.site.undo(1) fails :already_sent(named) and named == slip
 
   coin = dig.record(1, :find("coin"))
-  dig.site.deliver(late, dig.now)
+  if not is_lost { dig.site.deliver(late, dig.now) }
   dig.sync(1)
   expect (dig.number(1, slip), dig.number(1, coin)) == (1, 2)
 }
@@ -134,7 +135,7 @@ fn Dig.step(edit self, step: Step, label: Str) {
     }
     :undo(tablet) => {
       _ = @site.save_tablet(tablet, @now)
-      _ = @site.undo(tablet)
+      _ = @site.undo(tablet) catch _ {}
     }
     :save(tablet) => _ = @site.save_tablet(tablet, @now)
     :call(tablet) => _ = @call(tablet)
@@ -179,12 +180,13 @@ test "after any steps, no object has changed its number, and a few syncs settle 
     expect seen.count(other => other.0 == label or other.1 == number) == 1
   }
 
-  // A note that was taken back is only due in the catalog if a request got it there.
+  // The catalog has just the notes that weren't taken back.
   var saved = List<Content>()
   for tablet, station in dig.site.stations {
     for i, content in station.disk.lines {
       has_arrived = dig.site.ledger.any(entry => entry.note.id == id(tablet, i + 1))
-      if has_arrived or not station.disk.taken_back.has(i + 1) { saved.push(content) }
+      expect has_arrived != station.disk.taken_back.has(i + 1)
+      if has_arrived { saved.push(content) }
     }
   }
 

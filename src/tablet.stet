@@ -1,25 +1,30 @@
 // A tablet's rules. Whatever runs them passes each answer to `receive`, appends `unsaved` to the
-// disk and calls `mark_saved`, and sends what `next_request` returns once it's `due`. It saves the
-// line that `undo` takes back before it does anything else.
+// disk and calls `mark_saved`, and sends what `next_request` returns once it's `due`. It saves
+// `last_sent` before that request leaves, and the line that `undo` takes back before it does
+// anything else.
 import ./catalog { Catalog, Entry, entries_decide, is_sound }
 import ./messages { Answer, Request, max_upload_notes }
 import ./notebook { Notebook, is_written, standing_is_decided }
-import ./notes { Content, Line, Note, TabletId }
+import ./notes { Content, Line, Note, NoteId, TabletId }
 import ./schedule { Schedule }
 
-// What a tablet saves: its notebook, its copy of the catalog, and which lines were taken back. Each
-// is only ever added to.
+// What a tablet saves: its notebook, its copy of the catalog, which lines were taken back, and how
+// far it has sent. Each only ever grows.
 pub data Files {
   lines: List<Content> = [],
   entries: List<Entry> = [],
   taken_back: Set<Line> = Set(),
+  last_sent: Size = 0,
 }
+
+pub type UndoRefusal = nothing_to_undo | already_sent(NoteId)
 
 pub type Tablet {
   pub readonly notebook: Notebook,
   pub readonly catalog: Catalog,
   pub readonly saved_entries: Size,  // how many of the catalog's entries are on disk
   pub readonly confirmed: Size,      // how many of the standing notes it has seen in the catalog
+  pub readonly last_sent: Size,      // the furthest line that any request has carried, or 0
   schedule: Schedule,
 }
   claim @saved_entries <= @catalog.entries.size and @confirmed <= @notebook.standing.size
@@ -41,6 +46,7 @@ pub fn Tablet.start(id: TabletId, disk: Files, now: Duration) -> Tablet {
     result.notebook.lines == disk.lines
       and result.catalog.entries == disk.entries
       and result.notebook.taken_back == disk.taken_back
+      and result.last_sent == disk.last_sent
   }
 
   claim if succeeds { result.due() == now and result.last_call() == now }
@@ -54,6 +60,7 @@ pub fn Tablet.start(id: TabletId, disk: Files, now: Duration) -> Tablet {
     catalog,
     saved_entries: disk.entries.size,
     confirmed,
+    last_sent: disk.last_sent,
     schedule: Schedule.new(now),
   }
 }
@@ -73,7 +80,7 @@ pub fn Tablet.restarted(take self, disk: Files, now: Duration) -> Tablet {
 
   claim result.notebook == Notebook.open(old @notebook.tablet, disk.lines, disk.taken_back)
   claim result.catalog.entries == disk.entries and result.saved_entries == disk.entries.size
-  claim result.schedule == Schedule.new(now)
+  claim result.last_sent == disk.last_sent and result.schedule == Schedule.new(now)
 
   // A note whose entry was lost has to be uploaded again.
   var known = @confirmed
@@ -84,7 +91,7 @@ pub fn Tablet.restarted(take self, disk: Files, now: Duration) -> Tablet {
     }
 
     id = lost.note.id
-    if id.tablet != @notebook.tablet or @notebook.taken_back.has(id.line) { continue }
+    if id.tablet != @notebook.tablet { continue }
     while known > 0 and @notebook.standing[known - 1] >= id.line { known -= 1 }
   }
 
@@ -102,6 +109,7 @@ pub fn Tablet.restarted(take self, disk: Files, now: Duration) -> Tablet {
     catalog,
     saved_entries: disk.entries.size,
     confirmed,
+    last_sent: disk.last_sent,
     schedule: Schedule.new(now),
   }
 }
@@ -126,13 +134,17 @@ pub fn Tablet.write(edit self, content: Content) {
   @notebook.write(content)
 }
 
-// Takes back the last note, unless there's none left or the catalog has it. A request that has
-// already left may still get it entered.
-pub fn Tablet.undo(edit self) -> Note? {
+// Takes back the last note, unless it has been sent. Nothing calls a request back, and one that
+// seems lost may still arrive.
+pub fn Tablet.undo(edit self) -> Note {
   require @notebook.unsaved().is_empty()
 
-  standing = @notebook.standing.size
-  if standing == 0 or @catalog.has(@notebook.standing_id(standing - 1)) { return none }
+  if @notebook.standing.is_empty() { fail UndoRefusal.nothing_to_undo }
+  last = @notebook.standing_id(@notebook.standing.size - 1)
+  if @catalog.has(last) { fail UndoRefusal.nothing_to_undo }
+
+  // Notes go up oldest first, so each standing one up to `last_sent` has been in a request.
+  if last.line <= @last_sent { fail UndoRefusal.already_sent(last) }
   @notebook.take_back()
 }
 
@@ -203,6 +215,12 @@ pub fn Tablet.next_request(edit self, now: Duration) -> Request? {
     every note in request.notes { not @notebook.taken_back.has(note.id.line) }
   }
 
+  // It remembers how far it has sent.
+  claim @last_sent == max(old @last_sent, result?.notes.last()?.id.line else 0)
+  claim if result is some(request) {
+    every note in request.notes { note.id.line <= @last_sent }
+  }
+
   // It leaves out nothing that it should upload or ask for.
   claim if result is some(request) { is_next_request(request, self) }
 
@@ -212,11 +230,11 @@ pub fn Tablet.next_request(edit self, now: Duration) -> Request? {
 
   if now < @due() { return none }
   @schedule.back_off(now)
-  Request {
-    tablet: @notebook.tablet,
-    have: @catalog.entries.size,
-    notes: @notebook.saved_notes(@confirmed, max_upload_notes),
-  }
+  notes = @notebook.saved_notes(@confirmed, max_upload_notes)
+
+  // After a crash that lost entries, a request may end before an earlier one did.
+  if notes.last() is some(last) { @last_sent = max(@last_sent, last.id.line) }
+  Request { tablet: @notebook.tablet, have: @catalog.entries.size, notes }
 }
 
 // The part of an answer that follows on directly from the first `have` entries of the catalog.

@@ -109,13 +109,21 @@ test "a quick restart gives just the tablet that starting from the disk does" {
   expect tablet.restarted(disk, 9s) == Tablet.start(1, disk, 9s)
 }
 
-test "a note can be taken back until the catalog has it" {
+test "notes can be taken back as far as one that the catalog has" {
   var tablet = tablet_with(3)
   tablet.receive(page(0, [find(1, 1)]), 0s)
   expect tablet.undo() == find(1, 3)
   expect tablet.undo() == find(1, 2)
-  expect tablet.undo() is none
+  expect tablet.undo() fails :nothing_to_undo
   expect not tablet.has_uploads()
+}
+
+test "a note still counts as sent when a later request stops short of it" {
+  // A crash lost the entries for the first 32 notes, after the 33rd had been sent.
+  var tablet = Tablet.start(1, Files { lines: List.filled(34, :find("shard")), last_sent: 33 }, 0s)
+  expect tablet.next_request(0s)?.notes.last() == find(1, 32)
+  expect tablet.undo() == find(1, 34)
+  expect tablet.undo() fails :already_sent(named) and named == id(1, 33)
 }
 
 test "notes that were taken back take no room in a request" {
@@ -126,12 +134,12 @@ test "notes that were taken back take no room in a request" {
   expect tablet.next_request(0s)?.notes == [find(1, 1)] + List.filled_by(31, i => find(1, 42 + i))
 }
 
-test "a quick restart is the same too when a note that was taken back arrives late" {
+test "a quick restart is the same too when a note was taken back" {
   var tablet = tablet_with(2)
   _ = tablet.undo()
   tablet.write(:find("shard"))
   _ = tablet.mark_saved(0s)
-  tablet.receive(page(0, [find(1, 1), find(1, 3), find(1, 2)]), 1s)
+  tablet.receive(page(0, [find(1, 1), find(1, 3), find(2, 1)]), 1s)
   disk = Files {
     lines: tablet.notebook.lines,
     entries: tablet.catalog.entries[..each(0..=3)],

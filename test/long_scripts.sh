@@ -73,12 +73,20 @@ undo T1'
   } | play 'settled with 2 entries'
 done
 
-# Each cut loses the tablet's first note, which was taken back and arrived last.
+# Each cut loses the tablet's last note, which has many before it, and one that was taken back.
 {
-  printf 'find T1 slip\nsend T1\nundo T1\n'
+  printf 'find T1 slip\nundo T1\n'
   steps 50000 'find T1 shard'
-  printf 'sync T1\ndeliver m1\nsend T1\ndeliver m3\n'
-  steps 50000 'deliver m4 cut 0
+  printf 'sync T1\nfind T1 lid\nsend T1\ndeliver m1\n'
+  steps 50000 'deliver m2 cut 0
 restart T1'
-  echo 'deliver m4'
+  echo 'deliver m2'
 } | play 'T1 has 50,001 entries'
+
+# Each undo has more requests behind it, and none of them carried its note.
+{
+  steps 99999 'send T1
+find T1 slip
+undo T1'
+  echo settle
+} | play 'settled with 0 entries'
