@@ -997,6 +997,45 @@ test "any script prints what a plain model does" {
   }
 }
 
+// A dig that ends with a last find from each tablet, so the catalog can tell all that was undone.
+fn any_finished_dig(edit rng: Rng) -> Text {
+  var script = ""
+  for _ in 0..30 {
+    tablet = "T{rng.between(1, 3)}"
+    script.add(match rng.below(10) {
+      0..=1 => "find {tablet} shard\n"
+      2..=4 => "link {tablet} {any_id(edit rng)} joins {any_id(edit rng)}\n"
+      5..=6 => "undo {tablet}\n"
+      7 => "send {tablet}\n"
+      8 => "deliver m{rng.between(1, 4)}\n"
+      else => "sync {tablet}\n"
+    })
+  }
+
+  script + "find T1 end\nfind T2 end\nfind T3 end\nsettle\nshow T1\n"
+}
+
+test "in the end, a link only waits if it could still resolve, and else says truly why not" (
+  seed: Int,
+) {
+  var rng = random.new(seed)
+  printed = played(any_finished_dig(edit rng))
+
+  // What the recorders were told of each number that isn't a find's.
+  var fates = Map<Text, Text>()
+  for line in printed.lines() {
+    match line.words().list() {
+      [_, "saved", "link", id, ..] => fates[id.trim_suffix(",")] = "is a link"
+      [_, "took", "back", _, id, ..] => fates[id.trim_suffix(",")] = "was taken back"
+      [_, from, "joins", to, "PENDING,", "waiting", ..] =>
+        expect not fates.has(from) and not fates.has(to)
+      [_, from, "joins", to, "PENDING,", "but", end, ..] =>
+        expect (end == from or end == to) and line.ends_with("but {end} {fates[end]}")
+      else => {}
+    }
+  }
+}
+
 test "no answer is kept whole" {
   var player = Player.new(1)
   steps: List<Step> = [:send(1), :deliver("m1"), :deliver("m1"), :deliver("m2"), :sync(1)]
