@@ -16,6 +16,7 @@ None.
 10. An `undo` takes back one note, and leaves every other note as it was.
 11. A restart doesn't bring back a note that was taken back.
 12. A note that was taken back never reaches any catalog, whatever is delivered or restarted.
+13. A link is only said to name a link, or a note that was taken back, if that's true, so such a link never resolves later.
 
 ## Other rules that a user would notice
 - Every tablet copies the whole catalog, so once the network settles it knows every find.
@@ -25,10 +26,9 @@ None.
 - A note that a crash lost before it was saved never had a number. The recorder enters it again.
 - A tablet that crashes just after learning a number may show that find as provisional, and its links as pending, until its next sync.
 - A tablet can't tell an old answer from a new one. So if it has nothing to upload, a late "that's all" can put off a retry, or the next page, until 5 seconds after its last call.
-- A tablet refuses a link from a find to itself, or to a line of its own that isn't a saved find or was taken back. It can't check another tablet's number, which has no check digit, so a mistyped one waits for whichever find has that number, perhaps for good.
+- A tablet refuses a link from a find to itself, or to a line of its own that isn't a saved find or was taken back. It can't check another tablet's number, which has no check digit, so a mistyped one resolves to whichever find has that number, or else stays pending for good.
 - A link is pending until both its finds have permanent numbers, even if both are on the tablet that noted it. That tablet shows it as resolved once its catalog has both, even if the link itself hasn't been uploaded.
 - A refused `undo` gives the first reason that applies: the tablet is down, it has nothing to undo because no note is left or its catalog has the last one, or that note has been sent.
-- Another tablet's link to a find that was taken back stays pending for good.
 - In a run, a link joins the newest bag and an older one, either way round, and is noted on any tablet, which may have neither find.
 - The report counts a link as early if it's ahead of one of its finds in the catalog, or that find never came. If one write saved both, it was never shown as pending.
 - The same link noted twice is listed twice. Notes can't be edited, and nothing is removed from the catalog.

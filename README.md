@@ -85,6 +85,11 @@ Here the third tablet never comes into range, so the links to its finds stay pen
     Links
       T1-3:  T1-2 joins T1-1  PENDING, waiting for T1-2
 
+`show` says when a pending link can never resolve, so that the recorder can note it again. It names the first end to which either of these applies, even if the other is merely late or the link isn't uploaded yet:
+
+- `PENDING, but T1-3 is a link`, if that node's catalog has the end as a link.
+- `PENDING, but T1-1 was taken back`, if that node's catalog lacks the end and has a later note, find or link, of the same tablet. Until then the catalog can't tell, so the link is still `waiting for` it, even on the tablet that took the note back. If that tablet never uploads a later note, that's for good.
+
 A step that can't be done is refused, and play goes on. A script exits with 0, refusals or not, and with 3 if its output was lost. An unreadable file, a forbidden option or a malformed line exits with 2 before anything plays, and the first such line is named. 100,000 steps take about a second, plus the time to print what `show` lists. Each `settle` visits every tablet.
 
 ## How it works

@@ -149,6 +149,22 @@ pub fn Model.settle(edit self) -> Text {
   "settled with {count_text(@entries.size)}\n"
 }
 
+// Why this end can never be a find, if that node's catalog can tell.
+fn Model.hopeless(self, node: Int, end: Str) -> Text? {
+  held = @entries[..@has[node]]
+  if held.first_where(entry => entry.id == end) is some(entry) {
+    return if entry.ends.is_empty() { none } else { "but {end} is a link" }
+  }
+
+  if held.any(entry => is_later(entry.id, end)) { "but {end} was taken back" } else { none }
+}
+
+fn is_later(id: Str, than: Str) -> Bool {
+  id.cut('-').0 == than.cut('-').0 and line_of(id) > line_of(than)
+}
+
+fn line_of(id: Str) -> Int { id.cut('-').1?.to_int() else panic("an id has a line") }
+
 pub fn Model.show(self, node: Int) -> Text {
   @need(node)
   var numbers = Map<Text, Text>(), finds = List<List<Text>>(), links = List<List<Text>>()
@@ -159,7 +175,8 @@ pub fn Model.show(self, node: Int) -> Text {
   for note in @entries[..@has[node]] + @lacking(node) {
     if note.ends is [from, to] {
       status = match note.ends.first_where(end => not numbers.has(end)) {
-        some(missing) => "PENDING, waiting for {missing}"
+        some(missing) => "PENDING, "
+          + (@hopeless(node, from) else @hopeless(node, to) else "waiting for {missing}")
         none => "{numbers[from]} {note.words} {numbers[to]}"
       }
 

@@ -640,7 +640,7 @@ test "a number that was taken back isn't used again, so no link resolves to the 
       #3  T2-1  lid
 
     Links
-      T2-2:  T2-1 joins T1-1  PENDING, waiting for T1-1
+      T2-2:  T2-1 joins T1-1  PENDING, but T1-1 was taken back
 
 
     """

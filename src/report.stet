@@ -1,6 +1,7 @@
 // Puts a run's outcome into words.
 import unicode
 import ./catalog { Catalog, Number }
+import ./dead_ends { Survey }
 import ./history { Tally }
 import ./links
 import ./notes { Link, Note }
@@ -37,23 +38,29 @@ fn section(title: Str, rows: [List<Text>]) -> Text {
 
 // A tablet's `unentered` notes, which its catalog lacks, come last.
 pub fn catalog_text(catalog: Catalog, unentered: [Note] = []) -> Text {
+  survey = Survey.of(catalog)
   var rows = Rows {}
-  for entry in catalog.entries { rows.add(entry.note, catalog) }
-  for note in unentered { rows.add(note, catalog) }
+  for entry in catalog.entries { rows.add(entry.note, survey) }
+  for note in unentered { rows.add(note, survey) }
   section("Finds", rows.finds) + section("Links", rows.links)
 }
 
 data Rows { finds: List<List<Text>> = [], links: List<List<Text>> = [] }
 
-fn Rows.add(edit self, note: Note, catalog: Catalog) {
+fn Rows.add(edit self, note: Note, survey: Survey) {
   match note.content {
     :find(label) => {
-      number = catalog.number_of(note.id).map(number => permanent(number)) else "?"
+      number = survey.catalog.number_of(note.id).map(number => permanent(number)) else "?"
       @finds.push([number, "{note.id}", label])
     }
     :link(link) => {
-      status = links.status(catalog, link)
-      @links.push(["{note.id}:", link_text(link), status_text(link, status)])
+      status = match survey.dead_end(link) {
+        some(:link(end)) => "PENDING, but {end} is a link"
+        some(:taken_back(end)) => "PENDING, but {end} was taken back"
+        none => status_text(link, links.status(survey.catalog, link))
+      }
+
+      @links.push(["{note.id}:", link_text(link), status])
     }
   }
 }

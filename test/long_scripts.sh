@@ -90,3 +90,15 @@ find T1 slip
 undo T1'
   echo settle
 } | play 'settled with 0 entries'
+
+# One `show` has to tell, for each of many links, whether it can ever resolve.
+{
+  printf 'find T2 slip\nundo T2\nlink T2 T3-1 joins T3-2\n'
+  steps 99999 'link T1 T3-1 joins T2-1
+link T1 T3-1 joins T2-2
+link T1 T2-3 joins T3-1'
+  printf 'settle\nshow T1\nsettle\n'
+} | play 'settled with 100,000 entries'
+for status in 'but T2-1 was taken back' 'but T2-2 is a link' 'waiting for T2-3'; do
+  test "$(grep -c "PENDING, $status" out)" = 33333
+done

@@ -1,0 +1,67 @@
+// Tells from a catalog alone that a pending link can never resolve.
+import ./catalog { Catalog, Entry }
+import ./notes { Line, Link, NoteId, TabletId }
+
+// An end of a link that will never be a find in the catalog.
+pub type DeadEnd = link(NoteId) | taken_back(NoteId)
+
+// The two are in one notebook, and the first is on an earlier line.
+pub spec fn precedes(first: NoteId, second: NoteId) -> Bool {
+  first.tablet == second.tablet and first.line < second.line
+}
+
+pub spec fn has_link(entries: [Entry], id: NoteId) -> Bool {
+  any entry in entries { entry.note.id == id and entry.note.content is :link(_) }
+}
+
+// The catalog lacks this note, and has a later one from the same tablet.
+pub spec fn skips(entries: [Entry], id: NoteId) -> Bool {
+  (every entry in entries { entry.note.id != id })
+    and any entry in entries { precedes(id, entry.note.id) }
+}
+
+// A catalog, and the furthest line that it has from each tablet. Making one reads the whole
+// catalog, so use the same one for all its links.
+pub type Survey { pub readonly catalog: read Catalog, last_lines: Map<TabletId, Line> }
+  claim every entry in @catalog.entries {
+    @last_lines.get(entry.note.id.tablet) is some(last) and entry.note.id.line <= last
+  }
+  claim every tablet, line in @last_lines {
+    any entry in @catalog.entries { entry.note.id == NoteId { tablet, line } }
+  }
+
+pub fn Survey.of(catalog: Catalog) -> Survey {
+  claim result.catalog == catalog
+
+  var last_lines = Map<TabletId, Line>()
+  for entry in catalog.entries {
+    id = entry.note.id
+    last_lines[id.tablet] = max(last_lines.get(id.tablet) else id.line, id.line)
+  }
+
+  Survey { catalog, last_lines }
+}
+
+// The first end of the link that's known to be dead, even if the other is merely late.
+pub fn Survey.dead_end(self, link: Link) -> DeadEnd? { @judge(link.from) else @judge(link.to) }
+
+fn Survey.judge(self, end: NoteId) -> DeadEnd? {
+  claim result
+    == if has_link(@catalog.entries, end) {
+      :link(end)
+    } else if skips(@catalog.entries, end) {
+      :taken_back(end)
+    } else {
+      none
+    }
+
+  if @catalog.number_of(end) is not none { return none }
+  if @catalog.has(end) { return :link(end) }
+
+  // A tablet's notes are entered in order, so only one that was taken back is ever passed over.
+  if @last_lines.get(end.tablet) is some(last) and end.line < last {
+    :taken_back(end)
+  } else {
+    none
+  }
+}
