@@ -113,6 +113,8 @@ The nodes' rules are src/tablet.stet and src/registrar.stet, which do no input o
 - An undo takes back the tablet's last remaining note, unless the tablet's catalog has it, or the tablet has marked it as sent. It changes no other note.
 - A note that was taken back stays so, even after a restart, and is never in any catalog, or in a request that's on its way.
 - A link is pending just as long as the catalog lacks one of the very finds that it names. Then it has their numbers, and keeps them as the catalog grows.
+- A tablet's notes are entered in the order that it saved them, and only one that was taken back is passed over.
+- So if a saved catalog tells that a link's end is a link, or was taken back, that's true, and the link never resolves (src/dead_ends.stet).
 - A tablet counts as in sync just when it's running with nothing left to save, it holds the whole catalog, and every note that it saved and hasn't taken back is in there.
 - A node can restart from whatever a crash left on its disk. It then knows just what's on that disk.
 
@@ -148,6 +150,7 @@ The nodes' rules are src/tablet.stet and src/registrar.stet, which do no input o
 - The options, and the printed report and trace.
 - How a script is read, which steps are refused and why, which message a name stands for, and what each step does and prints. Random scripts are compared with a plain model (src/model.tests).
 - That a note is only marked as sent if a request has carried it.
+- Which end `show` names when a link can never resolve, and in what words.
 - That a long script is quick (test/long_scripts.sh).
 - The exit codes. No real run is known to fail, so the tests of exit code 1 run the command on simulations that they have spoiled.
 

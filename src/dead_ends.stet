@@ -1,21 +1,18 @@
 // Tells from a catalog alone that a pending link can never resolve.
 import ./catalog { Catalog, Entry }
-import ./notes { Line, Link, NoteId, TabletId }
+import ./links
+import ./notes { Line, Link, NoteId, TabletId, precedes }
+import ./site { Site, is_taken_back }
 
 // An end of a link that will never be a find in the catalog.
 pub type DeadEnd = link(NoteId) | taken_back(NoteId)
 
-// The two are in one notebook, and the first is on an earlier line.
-pub spec fn precedes(first: NoteId, second: NoteId) -> Bool {
-  first.tablet == second.tablet and first.line < second.line
-}
-
-pub spec fn has_link(entries: [Entry], id: NoteId) -> Bool {
+spec fn has_link(entries: [Entry], id: NoteId) -> Bool {
   any entry in entries { entry.note.id == id and entry.note.content is :link(_) }
 }
 
 // The catalog lacks this note, and has a later one from the same tablet.
-pub spec fn skips(entries: [Entry], id: NoteId) -> Bool {
+spec fn skips(entries: [Entry], id: NoteId) -> Bool {
   (every entry in entries { entry.note.id != id })
     and any entry in entries { precedes(id, entry.note.id) }
 }
@@ -64,4 +61,21 @@ fn Survey.judge(self, end: NoteId) -> DeadEnd? {
   } else {
     none
   }
+}
+
+// Every catalog that a node has ever shown is the first part of the site's ledger. What was said of
+// a link then is true, and the link is pending in every other such catalog.
+pub proof fn dead_end_is_true(site: Site, shown: Survey, later: Catalog, link: Link) {
+  require shown.catalog.entries.is_prefix_of(site.ledger), later.entries.is_prefix_of(site.ledger)
+
+  claim if shown.dead_end(link) is some(:taken_back(end)) {
+    (end == link.from or end == link.to) and is_taken_back(end, site.stations)
+  }
+
+  claim if shown.dead_end(link) is some(:link(end)) {
+    (end == link.from or end == link.to)
+      and site.stations[end.tablet].disk.lines[end.line - 1] is :link(_)
+  }
+
+  claim if shown.dead_end(link) is not none { links.status(later, link) is :pending(_) }
 }

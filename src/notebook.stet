@@ -54,6 +54,17 @@ pub proof fn last_standing_ends_list(notebook: Notebook, line: Line) {
     == (notebook.standing.last() == line)
 }
 
+// A line that's before a standing one was taken back, or else is earlier in the list.
+pub proof fn earlier_lines_come_first(notebook: Notebook) {
+  claim every at, later in notebook.standing {
+    every line: Line {
+      if line < later {
+        notebook.taken_back.has(line) or any before in 0..at { notebook.standing[before] == line }
+      }
+    }
+  }
+}
+
 // The note is what this tablet has on that line.
 pub spec fn is_written(note: Note, tablet: TabletId, lines: [Content]) -> Bool {
   note.id.tablet == tablet

@@ -10,6 +10,11 @@ pub NoteId is Shown {
   fn text(self) -> Text { "T{@tablet}-{@line}" }
 }
 
+// The two are in one notebook, and the first is on an earlier line.
+pub spec fn precedes(first: NoteId, second: NoteId) -> Bool {
+  first.tablet == second.tablet and first.line < second.line
+}
+
 pub table Relation | words: Str {
   joins            | "joins"
   lay_with         | "lay with"

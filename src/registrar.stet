@@ -56,6 +56,15 @@ pub fn Registrar.receive(edit self, request: Request) {
     request.notes.has(@catalog.entries[i].note)
   }
 
+  // None is entered ahead of one that's before it in the request.
+  claim every at in (old @catalog.entries.size)..@catalog.entries.size {
+    any i, note in request.notes {
+      @catalog.entries[at].note == note and every j in 0..i {
+        any before in 0..at { @catalog.entries[before].note.id == request.notes[j].id }
+      }
+    }
+  }
+
   // The tablet joins the queue for an answer. A refused request changes nothing.
   claim if succeeds {
     @waiting == old @waiting + [Waiter { tablet: request.tablet, have: request.have }]

@@ -3,7 +3,7 @@
 import ./catalog { Entry, is_sound }
 import ./messages { Answer, Request, Stub, is_excerpt }
 import ./notebook { is_acceptable, is_last_standing, is_written, last_standing_ends_list }
-import ./notes { Content, Line, Note, NoteId, TabletId }
+import ./notes { Content, Line, Note, NoteId, TabletId, precedes }
 import ./registrar { Registrar, Waiter, is_next_page }
 import ./tablet { Files, Tablet, holds, is_next_request, news }
 
@@ -78,6 +78,13 @@ pub type Site {
   }
   claim every _, station in @stations { station.disk.last_sent <= station.disk.lines.size }
 
+  // A tablet's notes are entered in order, and only those that it took back are passed over.
+  claim is_in_order(@ledger, @stations)
+  claim if @registrar is some(registrar) { is_in_order(registrar.catalog.entries, @stations) }
+  claim every _, message in @network.in_flight {
+    if message is :request(request) { follows_on(request.notes, @ledger, @stations) }
+  }
+
   // What a node takes to be saved is just what's on its disk.
   claim if @registrar is some(registrar) { registrar.catalog.entries[..registrar.saved] == @ledger }
   claim every id, station in @stations {
@@ -118,7 +125,7 @@ pub type Site {
     }
   }
 
-spec fn is_taken_back(id: NoteId, stations: Map<TabletId, Station>) -> Bool {
+pub spec fn is_taken_back(id: NoteId, stations: Map<TabletId, Station>) -> Bool {
   stations.get(id.tablet) is some(station) and station.disk.taken_back.has(id.line)
 }
 
@@ -133,6 +140,30 @@ spec fn has_left(id: NoteId, network: Network, registrar: Registrar?, ledger: [E
   })
     or (registrar is some(running) and is_entered(id.tablet, id.line, running.catalog.entries))
     or is_entered(id.tablet, id.line, ledger)
+}
+
+// Each entry comes after every earlier note of its tablet, apart from those that were taken back.
+spec fn is_in_order(entries: [Entry], stations: Map<TabletId, Station>) -> Bool {
+  every at, entry in entries {
+    every id: NoteId {
+      if precedes(id, entry.note.id) {
+        is_taken_back(id, stations) or any before in 0..at { entries[before].note.id == id }
+      }
+    }
+  }
+}
+
+// The same would hold of these notes, if they were entered after the ledger.
+spec fn follows_on(notes: [Note], ledger: [Entry], stations: Map<TabletId, Station>) -> Bool {
+  every at, note in notes {
+    every id: NoteId {
+      if precedes(id, note.id) {
+        is_taken_back(id, stations)
+          or is_entered(id.tablet, id.line, ledger)
+          or any before in 0..at { notes[before].id == id }
+      }
+    }
+  }
 }
 
 // The note is on the disk of the tablet that its id names, on the line that its id names.

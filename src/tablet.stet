@@ -4,8 +4,8 @@
 // anything else.
 import ./catalog { Catalog, Entry, entries_decide, is_sound }
 import ./messages { Answer, Request, max_upload_notes }
-import ./notebook { Notebook, is_written, standing_is_decided }
-import ./notes { Content, Line, Note, NoteId, TabletId }
+import ./notebook { Notebook, earlier_lines_come_first, is_written, standing_is_decided }
+import ./notes { Content, Line, Note, NoteId, TabletId, precedes }
 import ./schedule { Schedule }
 
 // What a tablet saves: its notebook, its copy of the catalog, which lines were taken back, and how
@@ -224,6 +224,19 @@ pub fn Tablet.next_request(edit self, now: Duration) -> Request? {
   // It leaves out nothing that it should upload or ask for.
   claim if result is some(request) { is_next_request(request, self) }
 
+  // So it only passes over a note that was taken back, or that the catalog has.
+  claim if result is some(request) {
+    every at, note in request.notes {
+      every id: NoteId {
+        if precedes(id, note.id) {
+          @notebook.taken_back.has(id.line)
+            or @catalog.has(id)
+            or any before in 0..at { request.notes[before].id == id }
+        }
+      }
+    }
+  }
+
   // It never gives up, and never floods the registrar: the next try is 1 to 30 seconds away.
   claim if result is none { @due() == (old self).due() } else { now + 1s <= @due() <= now + 30s }
   claim @last_call() == if result is none { (old self).last_call() } else { now }
@@ -231,6 +244,18 @@ pub fn Tablet.next_request(edit self, now: Duration) -> Request? {
   if now < @due() { return none }
   @schedule.back_off(now)
   notes = @notebook.saved_notes(@confirmed, max_upload_notes)
+  proof earlier_lines_come_first(@notebook)
+  prove every at, note in notes { note.id == @notebook.standing_id(@confirmed + at) }
+  prove every at, note in notes {
+    every id: NoteId {
+      if precedes(id, note.id) and not @notebook.taken_back.has(id.line) and not @catalog.has(id) {
+        @notebook.standing.find(id.line) is some(place)
+          and @notebook.standing_id(place) == id
+          and @confirmed <= place < @confirmed + at
+          and notes[place - @confirmed].id == id
+      }
+    }
+  }
 
   // After a crash that lost entries, a request may end before an earlier one did.
   if notes.last() is some(last) { @last_sent = max(@last_sent, last.id.line) }
