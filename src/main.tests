@@ -189,6 +189,20 @@ test "the first malformed line is named, and nothing plays" with scenarios {
   })
 }
 
+test "a line with a CR inside it is malformed, even a comment" with scenarios {
+  with_tool(() => {
+    (text, line) = each(
+      ("find T1 jar\rfind T1 lid\rsettle", 1),
+      ("find T1 jar\r\n\r\n# trench 2\rfind T1 lid\rsettle\r", 3),
+    )
+
+    expect run_script(text) == CommandResult {
+      exit_code: 2,
+      stderr: "findsync: line {line}: a line ends with LF or CR LF, and not with CR alone\n",
+    }
+  })
+}
+
 test "only a tablet can undo" with scenarios {
   with_tool(() => {
     expect run_script("find T1 jar\nundo T1\nundo registrar\n")
