@@ -203,6 +203,35 @@ test "a line with a CR inside it is malformed, even a comment" with scenarios {
   })
 }
 
+table SomeLine | text: Str {
+  find         | "find T1 jar"
+  settle       | "settle"
+  comment      | "# trench 2"
+  blank        | " "
+}
+
+table Ending | text: Str {
+  lf         | "\n"
+  cr_lf      | "\r\n"
+  lf_cr      | "\n\r"
+  cr_cr_lf   | "\r\r\n"
+  cr         | "\r"
+}
+
+test "however its lines end, a script plays every step or is refused" (
+  lines: List<(SomeLine, Ending)>,
+) with scenarios {
+  with_tool(() => {
+    result = run_script(lines.map(((line, ending)) => line.text + ending.text).join(""))
+    if result.exit_code == 0 {
+      expect result == run_script(lines.map(((line, _)) => line.text + "\n").join(""))
+    } else {
+      expect result is CommandResult { exit_code: 2, stdout: "", .. }
+      expect lines[..lines.size - 1].any(((_, ending)) => ending is :cr)
+    }
+  })
+}
+
 test "only a tablet can undo" with scenarios {
   with_tool(() => {
     expect run_script("find T1 jar\nundo T1\nundo registrar\n")
