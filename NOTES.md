@@ -34,7 +34,7 @@ None.
 - The same link noted twice is listed twice. Notes can't be edited, and nothing is removed from the catalog.
 - The registrar refuses a request from a tablet that has more of the catalog than the registrar has saved.
 - A stranded tablet's notes are counted in the report but aren't listed, and the run settles without it. Outages only fall on the other tablets.
-- A script is UTF-8, and a line that isn't is malformed. Lines may end in CR LF. A tab counts as a space, and a step or a comment may be indented.
+- A script is UTF-8, and a line that isn't is malformed. Lines end in LF or CR LF, and are counted by those. One that still has a CR in it once it's trimmed is malformed, even a comment. A tab counts as a space, and a step or a comment may be indented.
 - In a script, tablets and provisional numbers are written just as they're printed, so `T0`, `T01`, `t1` and `T1-0` are malformed, as is a part of one that's 2^63 or more. Any `m` with digits names a message, so `deliver m0` is only refused.
 - `find` prints a label as it was written. `show`, like the report, puts U+FFFD for a tab or another control character in it.
 - `deliver … cut K` crashes the receiver even if the message has nothing new for it.

@@ -17,6 +17,7 @@ pub type Step =
 // Why a line isn't a step.
 pub table Malformed | message: LogLine {
   not_utf8          | "this isn't UTF-8"
+  lone_cr           | "a line ends with LF or CR LF, and not with CR alone"
   not_a_step        | "this isn't a step, or has too few or too many words"
   no_label          | "a find needs a label"
   not_a_tablet      | "a tablet is written like T1"
@@ -30,6 +31,9 @@ pub table Malformed | message: LogLine {
 // Reads a line for a dig with this many tablets. Returns none for a blank line or a comment.
 pub fn parse_line(bytes: [u8], tablets: Size) -> Step? {
   line = (bytes.utf8() else fail Malformed.not_utf8).trim()
+
+  // Even in a comment, as what follows it may have been meant as a step.
+  if line.has('\r') { fail Malformed.lone_cr }
   if line.is_empty() or line.starts_with("#") { return none }
 
   words = line.words().list()
