@@ -933,6 +933,23 @@ test "a link names its first end that can never be a find, even before it's uplo
     """
 }
 
+test "find and undo replace a label's control characters, as show does" {
+  script = "find T1 jar\u{1b}[GT1 saved find T1-7, jar\r\nfind T1 rim\tshard\r\n"
+    + "show T1\r\nundo T1\r\nundo T1\r\n"
+  expect played(script) == """
+    T1 saved find T1-1, jar\u{fffd}[GT1 saved find T1-7, jar
+    T1 saved find T1-2, rim\u{fffd}shard
+    T1 has 0 entries
+    Finds
+      ?  T1-1  jar\u{fffd}[GT1 saved find T1-7, jar
+      ?  T1-2  rim\u{fffd}shard
+
+    T1 took back find T1-2, rim\u{fffd}shard
+    T1 took back find T1-1, jar\u{fffd}[GT1 saved find T1-7, jar
+
+    """
+}
+
 // A player and the model, which are given the same steps and have to print the same.
 data Pair { player: Player = Player.new(3), model: Model = Model.new(), line: Int = 0 }
 
