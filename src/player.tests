@@ -950,6 +950,41 @@ test "find and undo replace a label's control characters, as show does" {
     """
 }
 
+test "whatever is in a label, each step prints it the same, and with no control character" {
+  // This range has every control character, line separator and direction mark.
+  var label = ""
+  for code in 0..0x2100 {
+    label.push_char(Char.of(u32(code)) else panic("it's no surrogate"))
+  }
+
+  steps: List<Step> = [
+    :write(1, :find(label)),
+    :undo(1),
+    :write(1, :find(label)),
+    :show(:tablet(1)),
+    :send(1),
+    :undo(1),
+    :deliver_cut("m1", 1),
+    :restart(:registrar),
+    :deliver("m1"),
+    :deliver("m2"),
+    :crash(:tablet(1)),
+    :sync(2),
+    :settle,
+    :show(:registrar),
+  ]
+
+  var player = Player.new(2), labels = List<Text>()
+  for step in steps {
+    for line in player.play_line(1, step).split('\n') {
+      expect line.char_list().first_where(char => char.is_unsafe_to_print()) is none
+      if line.cut_text("\u{fffd}") is (_, some(rest)) { labels.push(rest) }
+    }
+  }
+
+  expect labels.size == 5 and Set.of(labels).size == 1
+}
+
 // A player and the model, which are given the same steps and have to print the same.
 data Pair { player: Player = Player.new(3), model: Model = Model.new(), line: Int = 0 }
 
