@@ -17,6 +17,7 @@ None.
 11. A restart doesn't bring back a note that was taken back.
 12. A note that was taken back never reaches any catalog, whatever is delivered or restarted.
 13. A link is only said to name a link, or a note that was taken back, if that's true, so such a link never resolves later.
+14. No step prints a label's control characters.
 
 ## Other rules that a user would notice
 - Every tablet copies the whole catalog, so once the network settles it knows every find.
@@ -36,6 +37,6 @@ None.
 - A stranded tablet's notes are counted in the report but aren't listed, and the run settles without it. Outages only fall on the other tablets.
 - A script is UTF-8, and a line that isn't is malformed. Lines end in LF or CR LF, and are counted by those. One that still has a CR in it once it's trimmed is malformed, even a comment. A tab counts as a space, and a step or a comment may be indented.
 - In a script, tablets and provisional numbers are written just as they're printed, so `T0`, `T01`, `t1` and `T1-0` are malformed, as is a part of one that's 2^63 or more. Any `m` with digits names a message, so `deliver m0` is only refused.
-- `find` prints a label as it was written. `show`, like the report, puts U+FFFD for a tab or another control character in it.
+- A label is saved as it was written. `find`, `undo` and `show` all print it with U+FFFD for a tab, another control character, a line separator or a direction override, and without the invisible direction marks.
 - `deliver … cut K` crashes the receiver even if the message has nothing new for it.
 - A script whose reader goes away, as with `| head`, has lost output and exits with 3. A random run exits with 141 then.

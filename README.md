@@ -151,6 +151,7 @@ The nodes' rules are src/tablet.stet and src/registrar.stet, which do no input o
 - How a script is read, which steps are refused and why, which message a name stands for, and what each step does and prints. Random scripts are compared with a plain model (src/model.tests).
 - That a note is only marked as sent if a request has carried it.
 - Which end `show` names when a link can never resolve, and in what words.
+- That no step prints a label's control characters.
 - That a long script is quick (test/long_scripts.sh).
 - The exit codes. No real run is known to fail, so the tests of exit code 1 run the command on simulations that they have spoiled.
 

@@ -10,6 +10,10 @@ import ./site { Site }
 
 pub fn permanent(number: Number) -> Text { "#{number}" }
 
+// A label just as a table shows it, with U+FFFD for each control character. That isn't quite what
+// printf.replace_control_chars gives, since a table leaves out the invisible direction marks.
+pub fn label_text(label: Text) -> Text { unicode.format_table([[label]], []).trim_suffix("\n") }
+
 pub fn link_text(link: Link) -> Text { "{link.from} {link.relation.words} {link.to}" }
 
 pub fn status_text(link: Link, status: links.Status) -> Text {

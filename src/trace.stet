@@ -1,7 +1,7 @@
 // Puts each thing that happens into a line of words.
 import ./history { Envelope, Happening, Node }
 import ./notes { Note }
-import ./report { clock, link_text, permanent, status_text }
+import ./report { clock, label_text, link_text, permanent, status_text }
 
 pub fn line(time: Duration, happening: Happening) -> Text {
   "{clock(time).pad_start(9)}  {happening_text(happening)}\n"
@@ -26,7 +26,7 @@ pub fn happening_text(happening: Happening) -> Text {
 
 pub fn note_text(note: Note) -> Text {
   match note.content {
-    :find(label) => "find {note.id}, {label}"
+    :find(label) => "find {note.id}, {label_text(label)}"
     :link(link) => "link {note.id}, {link_text(link)}"
   }
 }
