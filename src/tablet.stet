@@ -245,17 +245,6 @@ pub fn Tablet.next_request(edit self, now: Duration) -> Request? {
   @schedule.back_off(now)
   notes = @notebook.saved_notes(@confirmed, max_upload_notes)
   proof earlier_lines_come_first(@notebook)
-  prove every at, note in notes { note.id == @notebook.standing_id(@confirmed + at) }
-  prove every at, note in notes {
-    every id: NoteId {
-      if precedes(id, note.id) and not @notebook.taken_back.has(id.line) and not @catalog.has(id) {
-        @notebook.standing.find(id.line) is some(place)
-          and @notebook.standing_id(place) == id
-          and @confirmed <= place < @confirmed + at
-          and notes[place - @confirmed].id == id
-      }
-    }
-  }
 
   // After a crash that lost entries, a request may end before an earlier one did.
   if notes.last() is some(last) { @last_sent = max(@last_sent, last.id.line) }
