@@ -265,6 +265,7 @@ pub fn Site.undo(edit self, id: TabletId) -> Note {
   claim if fails { identical(self, old self) }
   claim @stations[id].disk.lines == (old @stations)[id].disk.lines
   claim @stations[id].disk.entries == (old @stations)[id].disk.entries
+  claim if is_idle((old @stations)[id]) { is_idle(@stations[id]) }
   claim changes_only(id, old @stations, @stations)
   claim identical(self, Site { ..old self, stations: @stations })
 
@@ -364,6 +365,7 @@ pub fn Site.deliver(edit self, packet: PacketId, now: Duration) {
     before = (old @stations)[answer.tablet]
     identical(@registrar, old @registrar)
       and changes_only(answer.tablet, old @stations, @stations)
+      and @stations[answer.tablet].disk == before.disk
       and if before.running is some(tablet) {
         has_learned(before, @stations[answer.tablet], news(answer, tablet.catalog.entries.size))
       }
