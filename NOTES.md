@@ -4,20 +4,16 @@
 None.
 
 ## Rules that must always hold
-1. However often my find is uploaded, it has one permanent number, and keeps it.
-2. A permanent number never goes to anything else.
-3. Nobody is told a permanent number until the registrar has it on disk.
-4. The provisional number that I write on a bag means that find alone, even after my tablet restarts or I take the find back.
-5. A link shows as pending until the very finds that it names have turned up, whatever other finds are called. Then it shows their numbers.
-6. Once the network settles, all that I saved and haven't taken back is in the catalog, and every tablet has the same numbers.
-7. No script can break these rules.
-8. A node never shows a permanent number, or a resolved link, before the entries have reached it.
-9. A step of a script that's refused, or a `show`, changes nothing.
-10. An `undo` takes back one note, and leaves every other note as it was.
-11. A restart doesn't bring back a note that was taken back.
-12. A note that was taken back never reaches any catalog, whatever is delivered or restarted.
-13. A link is only said to name a link, or a note that was taken back, if that's true, so such a link never resolves later.
-14. No step prints a label's control characters.
+These hold in every random run, and no script can break them.
+
+1. However often my find is uploaded, it keeps one permanent number, which never goes to anything else.
+2. Nobody is told a permanent number until the registrar has it on disk, and no node shows a permanent number, or a resolved link, before the entries have reached it.
+3. The provisional number that I write on a bag means that find alone, even after my tablet restarts or I take the find back.
+4. A link shows as pending until the very finds that it names have turned up, whatever other finds are called. Then it shows their numbers. It's only said to name a link, or a note that was taken back, if that's true, and then it never resolves.
+5. Once the network settles, all that I saved and haven't taken back is in the catalog, and every tablet has the same numbers.
+6. An `undo` takes back one note, and leaves every other note as it was. That note never comes back or reaches any catalog, whatever is delivered or restarted.
+7. A step of a script that's refused, or a `show`, changes nothing.
+8. No step prints a label's control characters.
 
 ## Other rules that a user would notice
 - Every tablet copies the whole catalog, so once the network settles it knows every find.
@@ -27,7 +23,7 @@ None.
 - A note that a crash lost before it was saved never had a number. The recorder enters it again.
 - A tablet that crashes just after learning a number may show that find as provisional, and its links as pending, until its next sync.
 - A tablet can't tell an old answer from a new one. So if it has nothing to upload, a late "that's all" can put off a retry, or the next page, until 5 seconds after its last call.
-- A tablet refuses a link from a find to itself, or to a line of its own that isn't a saved find or was taken back. It can't check another tablet's number, which has no check digit, so a mistyped one resolves to whichever find has that number, or else stays pending for good.
+- A tablet can't check another tablet's number in a link, as it has no check digit. So a mistyped one resolves to whichever find has that number, or else stays pending for good.
 - A link is pending until both its finds have permanent numbers, even if both are on the tablet that noted it. That tablet shows it as resolved once its catalog has both, even if the link itself hasn't been uploaded.
 - A refused `undo` gives the first reason that applies: the tablet is down, it has nothing to undo because no note is left or its catalog has the last one, or that note has been sent.
 - In a run, a link joins the newest bag and an older one, either way round, and is noted on any tablet, which may have neither find.
