@@ -45,6 +45,76 @@ test "the example in README.md" with scenarios {
   })
 }
 
+test "a trace lists each thing that happens, and then the report" with scenarios {
+  with_tool(() => {
+    arguments = "--tablets 2 --finds 2 --links 1 --duration 2s --delay 1s --repeat 30 "
+      + "--crashes 1 --outages 1 --seed 515 --trace"
+    expected = """
+       0:00.000    sent       T1 -> registrar: 0 notes, has 0
+       0:00.000    sent       T2 -> registrar: 0 notes, has 0
+       0:00.000    lost       T2 -> registrar: 0 notes, has 0
+       0:00.044    delivered  T1 -> registrar: 0 notes, has 0
+       0:00.044    sent       registrar -> T1: 0 entries after 0
+       0:00.081    delivered  registrar -> T1: 0 entries after 0
+       0:00.117  T1 is out of range until 0:00.897
+       0:00.362  T1 saved find T1-1, bone 1
+       0:00.362    sent       T1 -> registrar: 1 note, has 0
+       0:00.362    lost       T1 -> registrar: 1 note, has 0
+       0:00.788  T2 saved find T2-1, shard 2
+       0:00.788    sent       T2 -> registrar: 1 note, has 0
+       0:00.788    lost       T2 -> registrar: 1 note, has 0
+       0:01.003  T2 saved link T2-2, T2-1 joins T1-1
+       0:01.003    sent       T2 -> registrar: 2 notes, has 0
+       0:01.033    delivered  T2 -> registrar: 2 notes, has 0
+       0:01.162  registrar crashed in the middle of a write
+       0:01.362    sent       T1 -> registrar: 1 note, has 0
+       0:01.362    repeated   T1 -> registrar: 1 note, has 0
+       0:01.392    lost       T1 -> registrar: 1 note, has 0
+       0:01.404    lost       T1 -> registrar: 1 note, has 0
+       0:02.003    sent       T2 -> registrar: 2 notes, has 0
+       0:02.051    lost       T2 -> registrar: 2 notes, has 0
+       0:03.362    sent       T1 -> registrar: 1 note, has 0
+       0:03.388    lost       T1 -> registrar: 1 note, has 0
+       0:04.003    sent       T2 -> registrar: 2 notes, has 0
+       0:04.030    lost       T2 -> registrar: 2 notes, has 0
+       0:05.152  registrar restarted
+       0:05.152  registrar saved find T2-1 as #1
+       0:05.152  registrar got link T2-2 before its find
+       0:05.152  link T2-2, T2-1 joins T1-1: PENDING, waiting for T1-1
+       0:07.362    sent       T1 -> registrar: 1 note, has 0
+       0:07.378    delivered  T1 -> registrar: 1 note, has 0
+       0:07.533  registrar saved find T1-1 as #2
+       0:07.533  link T2-2, T2-1 joins T1-1: #1 joins #2
+       0:07.533    sent       registrar -> T1: 3 entries after 0
+       0:07.579    delivered  registrar -> T1: 3 entries after 0
+       0:08.003    sent       T2 -> registrar: 2 notes, has 0
+       0:08.013    delivered  T2 -> registrar: 2 notes, has 0
+       0:08.013    sent       registrar -> T2: 3 entries after 0
+       0:08.040    delivered  registrar -> T2: 3 entries after 0
+
+      Finds
+        #1  T2-1  shard 2
+        #2  T1-1  bone 1
+
+      Links
+        T2-2:  T2-1 joins T1-1  #1 joins #2
+
+      Tablets
+        T1  has 3 of 3 entries  0 notes still to upload
+        T2  has 3 of 3 entries  0 notes still to upload
+
+      Finds: 2 recorded, 2 numbered
+      Links: 1 noted, 1 resolved, 1 reached the registrar before their find
+      Messages: 14 sent, 8 lost, 1 repeated
+      Outages: 1
+      Crashes: 1, of which 1 cut a write short
+      Result: settled by 0:09.000, and every rule held
+
+      """
+    expect run_command(arguments) == CommandResult { stdout: expected }
+  })
+}
+
 test "the report's numbers and counts are those in the trace" with scenarios {
   with_tool(() => {
     traced = run_command("--trace --seed {each(1..=3)}").stdout
@@ -89,6 +159,15 @@ test "settings that make no sense are refused" with scenarios {
   })
 }
 
+test "an error names the option or the file that's wrong" with scenarios {
+  with_tool(() => {
+    (arguments, named) =
+      each(("--tablets 2 --stranded 2", "--stranded"), ("--script missing.txt", "missing.txt"))
+    result = run_command(arguments)
+    expect result.exit_code == 2 and result.stdout == "" and result.stderr.contains(named)
+  })
+}
+
 test "a trace shows a link waiting and then resolving, and doesn't change the run" with scenarios {
   with_tool(() => {
     // Nothing gets through until evening, when the tablets upload one after another.
@@ -106,6 +185,18 @@ test "a trace never says when a stranded tablet will be back in range" with scen
     traced = run_command("--tablets 2 --stranded 1 --outages 10 --trace").stdout
     expect traced.count("T2 is out of range until") == 0
     expect traced.count("T1 is out of range until") == 10
+  })
+}
+
+test "--runs prints a line for each seed, and how many passed" with scenarios {
+  with_tool(() => {
+    expected = """
+      seed 7: settled by 2:07.000, and every rule held
+      seed 8: settled by 2:21.000, and every rule held
+      Result: 2 of 2 runs passed
+
+      """
+    expect run_command("--seed 7 --runs 2") == CommandResult { stdout: expected }
   })
 }
 
@@ -171,6 +262,39 @@ test "a script prints only its steps, counts every line, and exits with 0" with 
     expect run_script("# A comment\r\n\r\nlink T4 T4-1 joins T1-1\r\nfind T4 coin", "--tablets 4")
       == CommandResult { stdout: "line 3 refused: T4-1 isn't a find\nT4 saved find T4-1, coin\n" }
     expect run_script("", each("", "--tablets=1")) == CommandResult {}
+  })
+}
+
+test "lines may be indented, and ten tablets settle in order of their numbers" with scenarios {
+  with_tool(() => {
+    text = "\t# Trench 10 is recorded first, and settles last.\n  find T10 lid\nfind T2 jar\n"
+      + "\tlink\tT10  T10-1 lay   with\tT2-1\nsettle\nshow T9\n"
+    expected = """
+      T10 saved find T10-1, lid
+      T2 saved find T2-1, jar
+      T10 saved link T10-2, T10-1 lay with T2-1
+      settled with 3 entries
+      T9 has 3 entries
+      Finds
+        #1  T2-1   jar
+        #2  T10-1  lid
+
+      Links
+        T10-2:  T10-1 lay with T2-1  #2 lay with #1
+
+
+      """
+    expect run_script(text, "--tablets 10") == CommandResult { stdout: expected }
+  })
+}
+
+test "a misspelled provisional number is malformed" with scenarios {
+  with_tool(() => {
+    expect run_script("find T1 jar\nfind T2 lid\nlink T2 T2-1 joins T01-1\nsettle\n")
+      == CommandResult {
+        exit_code: 2,
+        stderr: "findsync: line 3: a provisional number is written like T1-1\n",
+      }
   })
 }
 

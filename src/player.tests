@@ -220,6 +220,31 @@ test "a message is delivered as it was sent, with no more than fits in it" {
   ]
 }
 
+test "a catalog of 257 entries takes two answers" {
+  script = "find T1 bead\n".repeat(257) + """
+    sync T1
+    send T2
+    deliver m1
+    deliver m2
+    send T2
+    deliver m3
+    deliver m4
+    deliver m2
+    """
+  saved = List.filled_by(257, i => "T1 saved find T1-{i + 1}, bead\n").join("")
+  expect played(script, tablets: 2) == saved + """
+    T1 has 257 entries
+    m1: T2 -> registrar: 0 notes, has 0
+    m2: registrar -> T2: 256 entries after 0
+    T2 has 256 entries
+    m3: T2 -> registrar: 0 notes, has 256
+    m4: registrar -> T2: 1 entry after 256
+    T2 has 257 entries
+    T2 has 257 entries
+
+    """
+}
+
 test "a message that hasn't been sent is refused" {
   name = each("m2", "m0", "m01", "m99999999999999999999")
   expect played("sync T1\nsend T1\ndeliver {name}").ends_with("line 3 refused: no message {name}\n")
