@@ -1,6 +1,6 @@
 // The catalog: every note that has reached the registrar, in the order of arrival, with a permanent
 // number for each find. It only ever grows, so a tablet's copy is just the first part of it.
-import ./notes { Note, NoteId }
+import ./notes { Note, NoteId, TabletId }
 
 // A permanent number.
 pub type Number = Int where it >= 1
@@ -13,6 +13,12 @@ pub data Misfit { note: NoteId }
 
 pub spec fn find_count(entries: [Entry]) -> Int {
   entries.count(entry => entry.note.content is :find(_))
+}
+
+pub spec fn is_entered(tablet: TabletId, line: Int, entries: [Entry]) -> Bool {
+  any entry in entries {
+    entry.note.id.tablet == tablet and entry.note.id.line == line
+  }
 }
 
 // No note is entered twice, and the finds are numbered 1, 2, 3 and so on.

@@ -2,7 +2,8 @@
 import ./catalog { Catalog, Entry }
 import ./links
 import ./notes { Line, Link, NoteId, TabletId, precedes }
-import ./site { Site, is_taken_back }
+import ./site { Site }
+import ./station { is_taken_back }
 
 // An end of a link that will never be a find in the catalog.
 pub type DeadEnd = link(NoteId) | taken_back(NoteId)

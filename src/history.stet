@@ -1,8 +1,8 @@
 // The things that happen in a run, and a count of them.
 import ./catalog { Number }
 import ./links
+import ./messages { Message }
 import ./notes { Link, Note, NoteId, TabletId }
-import ./site { Message }
 
 pub type Node = registrar | tablet(TabletId)
 

@@ -13,6 +13,8 @@ pub data Request { tablet: TabletId, have: Size, notes: List<Note> }
 // has arrived when it sees it in the catalog.
 pub data Answer { tablet: TabletId, start: Size, entries: List<Entry>, has_more: Bool }
 
+pub type Message = request(Request) | answer(Answer)
+
 pub spec fn is_excerpt(answer: Answer, entries: [Entry]) -> Bool {
   answer.start + answer.entries.size <= entries.size
     and every i, entry in answer.entries { entries[answer.start + i] == entry }

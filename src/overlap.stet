@@ -1,11 +1,13 @@
 // In settling.stet, nothing else happens during an exchange. On a real site exchanges overlap, and
 // old messages still turn up. This shows that none of that can swallow a call. The command doesn't
 // run it.
-import ./messages { Stub }
+import ./messages { Message, Stub }
+import ./network { PacketId }
 import ./notes { Content, TabletId }
 import ./registrar { Waiter }
 import ./settling { call_when_due, earns_news, is_ready }
-import ./site { Message, PacketId, Site, is_level }
+import ./site { Site }
+import ./station { is_level }
 
 // All that can happen on a site apart from a loss, a crash or a restart.
 pub type Step =

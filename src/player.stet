@@ -1,12 +1,14 @@
 // Plays a script's steps on a site, with no clock and no chance.
 import ./history { Envelope, Node }
 import ./messages { Stub }
+import ./network { PacketId }
 import ./notebook
 import ./notes { Content, TabletId }
 import ./report { catalog_text }
 import ./script { Step }
 import ./settling
-import ./site { PacketId, Site, is_idle, keeps_saved }
+import ./site { Site, keeps_saved }
+import ./station { is_idle }
 import ./tablet { Tablet, UndoRefusal }
 import ./trace { envelope_text, happening_text, node_text, note_text }
 

@@ -1,13 +1,12 @@
 // Why the tablets get in sync once the network settles. This plays out a calm network on a site,
 // so that its claims can say where that leads from any state at all. A script's `sync` and `settle`
 // run it, and a random run doesn't.
-import ./catalog { Entry, is_sound }
+import ./catalog { Entry, is_entered, is_sound }
 import ./messages { Request }
+import ./network { Network, PacketId, keeps_packets }
 import ./notes { TabletId }
-import ./site {
-  Network, PacketId, Site, Station, changes_only, has_learned, is_entered, is_idle, is_level,
-  keeps_packets, keeps_saved,
-}
+import ./site { Site, keeps_saved }
+import ./station { Station, changes_only, has_learned, is_idle, is_level }
 import ./tablet { news }
 
 // The tablet and the registrar are running, and the tablet has nothing left to save.

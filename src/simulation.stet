@@ -4,10 +4,11 @@ import ./agenda { Agenda }
 import ./audit { Audit, Violation }
 import ./history { Envelope, Happening, Node, Tally }
 import ./ledger_news { LedgerNews }
+import ./network { PacketId }
 import ./notes { Content, Note, NoteId, TabletId }
 import ./recorders
 import ./settings { Settings }
-import ./site { PacketId, Site }
+import ./site { Site }
 import ./tablet { Tablet }
 import ./weather { Weather, time_between }
 

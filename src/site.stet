@@ -1,40 +1,22 @@
 // A whole dig: the nodes, their disks and the messages in flight. Each method is one thing that can
 // happen. Nothing here says when or in what order, which is up to a simulation or a test.
-import ./catalog { Entry, is_sound }
-import ./messages { Answer, Request, Stub, is_excerpt }
-import ./notebook { is_acceptable, is_last_standing, is_written, last_standing_ends_list }
+import ./catalog { Entry, is_entered, is_sound }
+import ./messages { Stub, is_excerpt }
+import ./network { Network, PacketId, keeps_packets }
+import ./notebook { is_acceptable, is_last_standing, last_standing_ends_list }
 import ./notes { Content, Line, Note, NoteId, TabletId, precedes }
 import ./registrar { Registrar, Waiter, is_next_page }
+import ./station {
+  Station, changes_only, has_learned, is_genuine, is_idle, is_level, is_marked_sent, is_taken_back,
+}
 import ./tablet { Files, Tablet, holds, is_next_request, news }
-
-pub type Message = request(Request) | answer(Answer)
-pub type PacketId = distinct Int
-
-pub type Network { pub readonly in_flight: Map<PacketId, Message> = Map(), sent: Int = 0 }
-  // So a new packet never takes the place of one that's in flight.
-  claim every packet, _ in @in_flight { Int(packet) <= @sent }
-
-// Every packet that was in flight still is.
-pub spec fn keeps_packets(before: Network, after: Network) -> Bool {
-  every packet, message in before.in_flight { after.in_flight.get(packet) == message }
-}
-
-fn Network.send(edit self, take message: Message) -> PacketId {
-  @sent += 1
-  @in_flight[PacketId(@sent)] = message
-  PacketId(@sent)
-}
-
-// A tablet's disk, and its memory, which is none while it's down. What it held when it `crashed` is
-// only kept so that a restart needn't take as long as the disk is large.
-pub data Station { disk: Files, running: Tablet?, crashed: Tablet? = none }
 
 pub type Site {
   pub readonly ledger: List<Entry>,  // the registrar's disk
   pub readonly registrar: Registrar?,
   crashed_registrar: Registrar? = none,  // as in a Station
   pub readonly stations: Map<TabletId, Station>,
-  pub readonly network: Network = Network {},
+  pub readonly network: Network = Network.new(),
 }
   // On the registrar's disk, a find has one number and a number has one find.
   claim is_sound(@ledger)
@@ -125,14 +107,6 @@ pub type Site {
     }
   }
 
-pub spec fn is_taken_back(id: NoteId, stations: Map<TabletId, Station>) -> Bool {
-  stations.get(id.tablet) is some(station) and station.disk.taken_back.has(id.line)
-}
-
-spec fn is_marked_sent(id: NoteId, stations: Map<TabletId, Station>) -> Bool {
-  stations.get(id.tablet) is some(station) and id.line <= station.disk.last_sent
-}
-
 // The note is in a request that's in flight, or the registrar has it in memory or on disk.
 spec fn has_left(id: NoteId, network: Network, registrar: Registrar?, ledger: [Entry]) -> Bool {
   (any _, message in network.in_flight {
@@ -166,12 +140,6 @@ spec fn follows_on(notes: [Note], ledger: [Entry], stations: Map<TabletId, Stati
   }
 }
 
-// The note is on the disk of the tablet that its id names, on the line that its id names.
-pub spec fn is_genuine(note: Note, stations: Map<TabletId, Station>) -> Bool {
-  stations.get(note.id.tablet) is some(station)
-    and is_written(note, note.id.tablet, station.disk.lines)
-}
-
 // Every assignment, note and undo that was saved still is.
 pub spec fn keeps_saved(before: Site, after: Site) -> Bool {
   before.ledger.is_prefix_of(after.ledger) and every id, was in before.stations {
@@ -180,26 +148,6 @@ pub spec fn keeps_saved(before: Site, after: Site) -> Bool {
       and was.disk.entries.is_prefix_of(station.disk.entries)
       and every line in was.disk.taken_back { station.disk.taken_back.has(line) }
   }
-}
-
-pub spec fn changes_only(
-  id: TabletId,
-  before: Map<TabletId, Station>,
-  after: Map<TabletId, Station>,
-) -> Bool {
-  every other: TabletId {
-    other == id or identical(after.get(other), before.get(other))
-  }
-}
-
-// The tablet is as it was, apart from its timer, how far it has sent, and having these new entries
-// in its memory.
-pub spec fn has_learned(before: Station, after: Station, entries: [Entry]) -> Bool {
-  before.running is some(was)
-    and after.running is some(tablet)
-    and after.disk == Files { ..before.disk, last_sent: after.disk.last_sent }
-    and tablet.notebook.lines == was.notebook.lines
-    and tablet.catalog.entries == was.catalog.entries + entries
 }
 
 // Tablets are numbered from 1. Every node starts switched on, with an empty disk.
@@ -330,7 +278,7 @@ pub fn Site.answer(edit self) -> List<PacketId> {
   sent
 }
 
-pub fn Site.lose(edit self, packet: PacketId) { @network.in_flight.swap_remove(packet) }
+pub fn Site.lose(edit self, packet: PacketId) { _ = @network.remove(packet) }
 
 pub fn Site.repeat(edit self, packet: PacketId) -> PacketId {
   @network.send(@network.in_flight[packet])
@@ -375,7 +323,7 @@ pub fn Site.deliver(edit self, packet: PacketId, now: Duration) {
     other == packet or @network.in_flight.get(other) == (old @network).in_flight.get(other)
   }
 
-  message = @network.in_flight.swap_remove(packet) else panic("the packet isn't in flight")
+  message = @network.remove(packet) else panic("the packet isn't in flight")
   match message {
     :request(request) => if edit @registrar is some(registrar) {
       registrar.receive(request) catch _ {
@@ -490,27 +438,6 @@ pub fn Site.restart_tablet(edit self, id: TabletId, now: Duration) {
   station.running = Tablet.start(id, station.disk, now) catch _ {
     prove false  // Whatever a crash leaves on the disk can be read back.
     never
-  }
-}
-
-// The tablet is running, and all that it holds is on its disk.
-pub spec fn is_idle(station: Station) -> Bool {
-  station.running is some(tablet)
-    and tablet.notebook.lines == station.disk.lines
-    and tablet.catalog.entries == station.disk.entries
-}
-
-pub spec fn is_entered(tablet: TabletId, line: Int, entries: [Entry]) -> Bool {
-  any entry in entries {
-    entry.note.id.tablet == tablet and entry.note.id.line == line
-  }
-}
-
-// This tablet's disk has the whole catalog, and the catalog has every note that stands on that
-// disk.
-pub spec fn is_level(id: TabletId, disk: Files, ledger: [Entry]) -> Bool {
-  disk.entries == ledger and every line in 1..=disk.lines.size {
-    disk.taken_back.has(line) or is_entered(id, line, ledger)
   }
 }
 
