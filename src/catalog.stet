@@ -1,6 +1,6 @@
 // The catalog: every note that has reached the registrar, in the order of arrival, with a permanent
 // number for each find. It only ever grows, so a tablet's copy is just the first part of it.
-import ./notes { Note, NoteId, TabletId }
+import ./notes { Line, Note, NoteId, precedes }
 
 // A permanent number.
 pub type Number = Int where it >= 1
@@ -15,9 +15,19 @@ pub spec fn find_count(entries: [Entry]) -> Int {
   entries.count(entry => entry.note.content is :find(_))
 }
 
-pub spec fn is_entered(tablet: TabletId, line: Int, entries: [Entry]) -> Bool {
-  any entry in entries {
-    entry.note.id.tablet == tablet and entry.note.id.line == line
+pub spec fn is_entered(id: NoteId, entries: [Entry]) -> Bool {
+  any entry in entries { entry.note.id == id }
+}
+
+// A tablet's notes are entered in order. So it's a note's turn once each earlier one has been taken
+// back, has been entered, or is ahead of it in the same request.
+pub spec fn is_in_turn(id: NoteId, taken_back: Set<Line>, entries: [Entry], ahead: [Note]) -> Bool {
+  every earlier: NoteId {
+    if precedes(earlier, id) {
+      taken_back.has(earlier.line)
+        or is_entered(earlier, entries)
+        or any note in ahead { note.id == earlier }
+    }
   }
 }
 
@@ -104,7 +114,7 @@ fn Catalog.without_last(take self) -> Catalog {
 }
 
 pub fn Catalog.has(self, id: NoteId) -> Bool {
-  claim result == any entry in @entries { entry.note.id == id }
+  claim result == is_entered(id, @entries)
 
   @positions.has(id)
 }
@@ -114,9 +124,7 @@ pub fn Catalog.number_of(self, id: NoteId) -> Number? {
     if entry.note.id == id { result == entry.number }
   }
 
-  claim if result is not none {
-    any entry in @entries { entry.note.id == id }
-  }
+  claim if result is not none { is_entered(id, @entries) }
 
   @entries[try @positions.get(id)].number
 }

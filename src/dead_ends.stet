@@ -1,5 +1,5 @@
 // Tells from a catalog alone that a pending link can never resolve.
-import ./catalog { Catalog, Entry }
+import ./catalog { Catalog, Entry, is_entered }
 import ./links
 import ./notes { Line, Link, NoteId, TabletId, precedes }
 import ./site { Site }
@@ -14,8 +14,7 @@ spec fn has_link(entries: [Entry], id: NoteId) -> Bool {
 
 // The catalog lacks this note, and has a later one from the same tablet.
 spec fn skips(entries: [Entry], id: NoteId) -> Bool {
-  (every entry in entries { entry.note.id != id })
-    and any entry in entries { precedes(id, entry.note.id) }
+  not is_entered(id, entries) and any entry in entries { precedes(id, entry.note.id) }
 }
 
 // A catalog, and the furthest line that it has from each tablet. Making one reads the whole

@@ -20,5 +20,8 @@ pub fn Network.send(edit self, take message: Message) -> PacketId {
   PacketId(@sent)
 }
 
-// Takes a packet out of flight, because it has arrived or is lost.
-pub fn Network.remove(edit self, packet: PacketId) -> Message? { @in_flight.swap_remove(packet) }
+// Takes a packet out of flight, because it has arrived or is lost. It's inline for the proof that
+// an exchange never panics.
+pub inline fn Network.remove(edit self, packet: PacketId) -> Message? {
+  @in_flight.swap_remove(packet)
+}

@@ -22,8 +22,7 @@ pub spec fn is_registrar_saved(site: Site) -> Bool {
 // The answer to this request can't be empty: the ledger has news already, or the request brings it.
 pub spec fn earns_news(request: Request, ledger: [Entry]) -> Bool {
   request.have < ledger.size
-    or (request.notes.first() is some(note)
-      and not is_entered(note.id.tablet, note.id.line, ledger))
+    or (request.notes.first() is some(note) and not is_entered(note.id, ledger))
 }
 
 // Waits until the tablet is due, and has it call.
@@ -46,7 +45,7 @@ pub fn call_when_due(edit site: Site, id: TabletId) -> PacketId {
 
   // The first note that it uploads isn't in its own catalog, so that note at least will be news.
   prove if tablet.has_uploads() {
-    not is_entered(id, tablet.notebook.standing[tablet.confirmed], tablet.catalog.entries)
+    not is_entered(tablet.notebook.standing_id(tablet.confirmed), tablet.catalog.entries)
   }
 
   now = tablet.due()

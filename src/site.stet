@@ -2,14 +2,15 @@
 // The things that can happen to it are in site_operations.stet.
 part site_operations
 
-import ./catalog { Entry, is_entered, is_sound }
+import ./catalog { Entry, is_entered, is_in_turn, is_sound }
 import ./messages { Stub, is_excerpt }
 import ./network { Network, PacketId, keeps_packets }
 import ./notebook { is_acceptable, is_last_standing, last_standing_ends_list }
-import ./notes { Content, Line, Note, NoteId, TabletId, precedes }
+import ./notes { Content, Line, Note, NoteId, TabletId }
 import ./registrar { Registrar, Waiter, is_next_page }
 import ./station {
   Station, changes_only, has_learned, is_genuine, is_idle, is_level, is_marked_sent, is_taken_back,
+  lines_taken_back,
 }
 import ./tablet { Files, Tablet, holds, is_next_request, news }
 
@@ -66,7 +67,12 @@ pub type Site {
   claim is_in_order(@ledger, @stations)
   claim if @registrar is some(registrar) { is_in_order(registrar.catalog.entries, @stations) }
   claim every _, message in @network.in_flight {
-    if message is :request(request) { follows_on(request.notes, @ledger, @stations) }
+    if message is :request(request) {
+      every at, note in request.notes {
+        taken_back = lines_taken_back(@stations, note.id.tablet)
+        is_in_turn(note.id, taken_back, @ledger, request.notes[..at])
+      }
+    }
   }
 
   // What a node takes to be saved is just what's on its disk.
@@ -91,54 +97,21 @@ pub type Site {
     }
   }
 
-  // Whatever happens, a saved assignment or note is never changed or lost.
-  claim every method { (old @ledger).is_prefix_of(@ledger) }
-  claim every method {
-    every id, before in old @stations {
-      @stations.get(id) is some(after)
-        and before.disk.lines.is_prefix_of(after.disk.lines)
-        and before.disk.entries.is_prefix_of(after.disk.entries)
-    }
-  }
-
-  // Whatever happens, a note that was taken back stays so.
-  claim every method {
-    every id, before in old @stations {
-      @stations.get(id) is some(after)
-        and every line in before.disk.taken_back { after.disk.taken_back.has(line) }
-    }
-  }
+  // Whatever happens, a saved assignment, note or undo is never changed or lost.
+  claim every method { keeps_saved(old self, self) }
 
 // The note is in a request that's in flight, or the registrar has it in memory or on disk.
 spec fn has_left(id: NoteId, network: Network, registrar: Registrar?, ledger: [Entry]) -> Bool {
   (any _, message in network.in_flight {
     message is :request(request) and any note in request.notes { note.id == id }
   })
-    or (registrar is some(running) and is_entered(id.tablet, id.line, running.catalog.entries))
-    or is_entered(id.tablet, id.line, ledger)
+    or (registrar is some(running) and is_entered(id, running.catalog.entries))
+    or is_entered(id, ledger)
 }
 
-// Each entry comes after every earlier note of its tablet, apart from those that were taken back.
 spec fn is_in_order(entries: [Entry], stations: Map<TabletId, Station>) -> Bool {
   every at, entry in entries {
-    every id: NoteId {
-      if precedes(id, entry.note.id) {
-        is_taken_back(id, stations) or any before in 0..at { entries[before].note.id == id }
-      }
-    }
-  }
-}
-
-// The same would hold of these notes, if they were entered after the ledger.
-spec fn follows_on(notes: [Note], ledger: [Entry], stations: Map<TabletId, Station>) -> Bool {
-  every at, note in notes {
-    every id: NoteId {
-      if precedes(id, note.id) {
-        is_taken_back(id, stations)
-          or is_entered(id.tablet, id.line, ledger)
-          or any before in 0..at { notes[before].id == id }
-      }
-    }
+    is_in_turn(entry.note.id, lines_taken_back(stations, entry.note.id.tablet), entries[..at], [])
   }
 }
 
@@ -181,7 +154,7 @@ pub fn Site.is_in_sync(self, id: TabletId) -> Bool {
 
   tablet = @tablet(id) else return false
   prove if tablet.has_uploads() {
-    not is_entered(id, tablet.notebook.standing[tablet.confirmed], tablet.catalog.entries)
+    not is_entered(tablet.notebook.standing_id(tablet.confirmed), tablet.catalog.entries)
   }
 
   not tablet.has_unsaved()

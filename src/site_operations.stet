@@ -35,7 +35,8 @@ pub fn Site.undo(edit self, id: TabletId) -> Note {
   claim if (old @stations)[id].running is some(tablet) {
     every line: Line {
       if is_last_standing(line, tablet.notebook.saved, tablet.notebook.taken_back) {
-        fails == (is_entered(id, line, tablet.catalog.entries) or line <= tablet.last_sent)
+        last = NoteId { tablet: id, line }
+        fails == (is_entered(last, tablet.catalog.entries) or line <= tablet.last_sent)
       }
     }
   }
@@ -78,6 +79,12 @@ pub fn Site.call(edit self, id: TabletId, now: Duration) -> PacketId? {
   edit station = @stations[id]
   edit tablet = station.running else return none
   request = try tablet.next_request(now)
+
+  // The tablet's catalog is the first part of the ledger, so its notes are in turn there too.
+  prove every at, note in request.notes {
+    is_in_turn(note.id, tablet.notebook.taken_back, @ledger, request.notes[..at])
+  }
+
   station.disk.last_sent = tablet.last_sent
   @network.send(:request(request))
 }

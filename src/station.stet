@@ -1,7 +1,7 @@
 // A tablet as a site holds it, and the terms that claims use for the tablets and their disks.
 import ./catalog { Entry, is_entered }
 import ./notebook { is_written }
-import ./notes { Note, NoteId, TabletId }
+import ./notes { Line, Note, NoteId, TabletId }
 import ./tablet { Files, Tablet }
 
 // A tablet's disk, and its memory, which is none while it's down. What it held when it `crashed` is
@@ -19,7 +19,7 @@ pub spec fn is_idle(station: Station) -> Bool {
 // disk.
 pub spec fn is_level(id: TabletId, disk: Files, ledger: [Entry]) -> Bool {
   disk.entries == ledger and every line in 1..=disk.lines.size {
-    disk.taken_back.has(line) or is_entered(id, line, ledger)
+    disk.taken_back.has(line) or is_entered(NoteId { tablet: id, line }, ledger)
   }
 }
 
@@ -29,8 +29,12 @@ pub spec fn is_genuine(note: Note, stations: Map<TabletId, Station>) -> Bool {
     and is_written(note, note.id.tablet, station.disk.lines)
 }
 
+pub spec fn lines_taken_back(stations: Map<TabletId, Station>, id: TabletId) -> Set<Line> {
+  stations.get(id)?.disk.taken_back else Set()
+}
+
 pub spec fn is_taken_back(id: NoteId, stations: Map<TabletId, Station>) -> Bool {
-  stations.get(id.tablet) is some(station) and station.disk.taken_back.has(id.line)
+  lines_taken_back(stations, id.tablet).has(id.line)
 }
 
 pub spec fn is_marked_sent(id: NoteId, stations: Map<TabletId, Station>) -> Bool {

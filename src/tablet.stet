@@ -2,10 +2,10 @@
 // disk and calls `mark_saved`, and sends what `next_request` returns once it's `due`. It saves
 // `last_sent` before that request leaves, and the line that `undo` takes back before it does
 // anything else.
-import ./catalog { Catalog, Entry, entries_decide, is_sound }
+import ./catalog { Catalog, Entry, entries_decide, is_in_turn, is_sound }
 import ./messages { Answer, Request, max_upload_notes }
 import ./notebook { Notebook, earlier_lines_come_first, is_written, standing_is_decided }
-import ./notes { Content, Line, Note, NoteId, TabletId, precedes }
+import ./notes { Content, Line, Note, NoteId, TabletId }
 import ./schedule { Schedule }
 
 // What a tablet saves: its notebook, its copy of the catalog, which lines were taken back, and how
@@ -227,13 +227,7 @@ pub fn Tablet.next_request(edit self, now: Duration) -> Request? {
   // So it only passes over a note that was taken back, or that the catalog has.
   claim if result is some(request) {
     every at, note in request.notes {
-      every id: NoteId {
-        if precedes(id, note.id) {
-          @notebook.taken_back.has(id.line)
-            or @catalog.has(id)
-            or any before in 0..at { request.notes[before].id == id }
-        }
-      }
+      is_in_turn(note.id, @notebook.taken_back, @catalog.entries, request.notes[..at])
     }
   }
 
