@@ -61,7 +61,8 @@ pub fn Audit.check_settled(self, catalog: Catalog, reachable: TabletId) {
 
 fn Audit.agrees(self, link: Link, status: links.Status) -> Bool {
   match status {
-    :pending(missing) => (missing == link.from or missing == link.to) and not @numbers.has(missing)
+    :waiting(missing) => (missing == link.from or missing == link.to) and not @numbers.has(missing)
     :resolved(from, to) => @numbers.get(link.from) == from and @numbers.get(link.to) == to
+    :names_link(_) | :names_taken_back(_) => false  // A run only links finds, and has no undo.
   }
 }

@@ -68,8 +68,8 @@ test "it catches a link that resolves to a find that never turned up" {
 test "a link's status has to name a find that's missing, or both finds' own numbers" {
   var audit = audit_so_far()
   joined = joins(id(1, 1), id(2, 1))
-  expect audit.agrees(joined, :pending(id(2, 1)))
-  for wrong in [id(1, 1), id(3, 1)] { expect not audit.agrees(joined, :pending(wrong)) }
+  expect audit.agrees(joined, :waiting(id(2, 1)))
+  for wrong in [id(1, 1), id(3, 1)] { expect not audit.agrees(joined, :waiting(wrong)) }
 
   audit.announce(find(2, 1), 2)
   expect audit.agrees(joined, :resolved(1, 2))

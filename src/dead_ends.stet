@@ -1,12 +1,9 @@
 // Tells from a catalog alone that a pending link can never resolve.
 import ./catalog { Catalog, Entry, is_entered }
-import ./links
+import ./links { Status }
 import ./notes { Line, Link, NoteId, TabletId, precedes }
 import ./site { Site }
 import ./station { is_taken_back }
-
-// An end of a link that will never be a find in the catalog.
-pub type DeadEnd = link(NoteId) | taken_back(NoteId)
 
 spec fn has_link(entries: [Entry], id: NoteId) -> Bool {
   any entry in entries { entry.note.id == id and entry.note.content is :link(_) }
@@ -39,25 +36,33 @@ pub fn Survey.of(catalog: Catalog) -> Survey {
   Survey { catalog, last_lines }
 }
 
-// The first end of the link that's known to be dead, even if the other is merely late.
-pub fn Survey.dead_end(self, link: Link) -> DeadEnd? { @judge(link.from) else @judge(link.to) }
+// Names the first end of the link that's known to be dead, even if the other is merely late.
+pub fn Survey.status(self, link: Link) -> Status {
+  // Looking for dead ends never hides a link that has resolved.
+  claim if links.status(@catalog, link) is :resolved(_, _) {
+    result == links.status(@catalog, link)
+  }
 
-fn Survey.judge(self, end: NoteId) -> DeadEnd? {
+  @dead_end(link.from) else @dead_end(link.to) else links.status(@catalog, link)
+}
+
+// Says why this end of a link will never be a find in the catalog, if the catalog can tell.
+fn Survey.dead_end(self, end: NoteId) -> Status? {
   claim result
     == if has_link(@catalog.entries, end) {
-      :link(end)
+      :names_link(end)
     } else if skips(@catalog.entries, end) {
-      :taken_back(end)
+      :names_taken_back(end)
     } else {
       none
     }
 
   if @catalog.number_of(end) is not none { return none }
-  if @catalog.has(end) { return :link(end) }
+  if @catalog.has(end) { return :names_link(end) }
 
   // A tablet's notes are entered in order, so only one that was taken back is ever passed over.
   if @last_lines.get(end.tablet) is some(last) and end.line < last {
-    :taken_back(end)
+    :names_taken_back(end)
   } else {
     none
   }
@@ -68,14 +73,16 @@ fn Survey.judge(self, end: NoteId) -> DeadEnd? {
 pub proof fn dead_end_is_true(site: Site, shown: Survey, later: Catalog, link: Link) {
   require shown.catalog.entries.is_prefix_of(site.ledger), later.entries.is_prefix_of(site.ledger)
 
-  claim if shown.dead_end(link) is some(:taken_back(end)) {
+  claim if shown.status(link) is :names_taken_back(end) {
     (end == link.from or end == link.to) and is_taken_back(end, site.stations)
   }
 
-  claim if shown.dead_end(link) is some(:link(end)) {
+  claim if shown.status(link) is :names_link(end) {
     (end == link.from or end == link.to)
       and site.stations[end.tablet].disk.lines[end.line - 1] is :link(_)
   }
 
-  claim if shown.dead_end(link) is not none { links.status(later, link) is :pending(_) }
+  claim if shown.status(link) is :names_link(_) | :names_taken_back(_) {
+    links.status(later, link) is :waiting(_)
+  }
 }

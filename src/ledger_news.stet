@@ -33,7 +33,7 @@ pub fn LedgerNews.catch_up(edit self, catalog: Catalog) -> List<Happening> {
   for (id, link) in changed {
     status = links.status(catalog, link)
     news.push(:link_changed(id, link, status))
-    if status is :pending(missing) { @waiting.get_or_insert(missing, []).push((id, link)) }
+    if status is :waiting(missing) { @waiting.get_or_insert(missing, []).push((id, link)) }
   }
 
   @seen = catalog.entries.size
@@ -44,7 +44,7 @@ pub fn LedgerNews.catch_up(edit self, catalog: Catalog) -> List<Happening> {
 // Finds are numbered as they arrive, and `last_number` is the last that came before the link.
 fn is_early(status: links.Status, last_number: Int) -> Bool {
   match status {
-    :pending(_) => true
+    :waiting(_) | :names_link(_) | :names_taken_back(_) => true
     :resolved(from, to) => max(from, to) > last_number
   }
 }

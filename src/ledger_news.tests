@@ -5,12 +5,12 @@ test "a link that comes before both its finds waits for each in turn" {
   joined = joins(id(1, 1), id(2, 1))
   catalog.enter(link(3, 1, joined.from, joined.to))
   expect news.catch_up(catalog)
-    == [:early_link(id(3, 1)), :link_changed(id(3, 1), joined, :pending(id(1, 1)))]
+    == [:early_link(id(3, 1)), :link_changed(id(3, 1), joined, :waiting(id(1, 1)))]
   expect news.catch_up(catalog) == []
 
   catalog.enter(find(1, 1))
   expect news.catch_up(catalog)
-    == [:numbered(id(1, 1), 1), :link_changed(id(3, 1), joined, :pending(id(2, 1)))]
+    == [:numbered(id(1, 1), 1), :link_changed(id(3, 1), joined, :waiting(id(2, 1)))]
 
   catalog.enter(find(2, 1))
   expect news.catch_up(catalog)

@@ -18,7 +18,9 @@ pub fn link_text(link: Link) -> Text { "{link.from} {link.relation.words} {link.
 
 pub fn status_text(link: Link, status: links.Status) -> Text {
   match status {
-    :pending(missing) => "PENDING, waiting for {missing}"
+    :waiting(missing) => "PENDING, waiting for {missing}"
+    :names_link(end) => "PENDING, but {end} is a link"
+    :names_taken_back(end) => "PENDING, but {end} was taken back"
     :resolved(from, to) => "{permanent(from)} {link.relation.words} {permanent(to)}"
   }
 }
@@ -57,15 +59,8 @@ fn Rows.add(edit self, note: Note, survey: Survey) {
       number = survey.catalog.number_of(note.id).map(number => permanent(number)) else "?"
       @finds.push([number, "{note.id}", label])
     }
-    :link(link) => {
-      status = match survey.dead_end(link) {
-        some(:link(end)) => "PENDING, but {end} is a link"
-        some(:taken_back(end)) => "PENDING, but {end} was taken back"
-        none => status_text(link, links.status(survey.catalog, link))
-      }
-
-      @links.push(["{note.id}:", link_text(link), status])
-    }
+    :link(link) =>
+      @links.push(["{note.id}:", link_text(link), status_text(link, survey.status(link))])
   }
 }
 

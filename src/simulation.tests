@@ -160,7 +160,7 @@ test "just the links to a stranded tablet's finds stay pending" {
     :link(link) = entry.note.content else continue
     status = links.status(catalog, link)
     if [link.from, link.to].first_where(end => end.tablet == 3) is some(stranded) {
-      expect status == :pending(stranded)
+      expect status == :waiting(stranded)
       pending += 1
     } else {
       expect status is :resolved(_, _)
@@ -202,7 +202,7 @@ test "links wait for their first find, their second or both, and then resolve" {
     expect not resolved.has(id)
     edit ends = waits.get_or_insert(id, [])
     match status {
-      :pending(missing) => {
+      :waiting(missing) => {
         expect not numbers.has(missing) and [link.from, link.to].has(missing)
         ends.push(if missing == link.from { :first } else { :second })
       }
@@ -210,6 +210,7 @@ test "links wait for their first find, their second or both, and then resolve" {
         expect (from, to) == (numbers[link.from], numbers[link.to])
         resolved.add(id)
       }
+      :names_link(_) | :names_taken_back(_) => panic("a run has no dead ends")
     }
   })
 

@@ -78,7 +78,7 @@ test "a link that arrives first is pending everywhere, through crashes, until it
   dig.site.crash_tablet(1, 0, 0)
   dig.site.restart_registrar()
   dig.site.restart_tablet(1, dig.now)
-  for tablet in [1, 3] { expect dig.status(tablet, link) == :pending(id(2, 1)) }
+  for tablet in [1, 3] { expect dig.status(tablet, link) == :waiting(id(2, 1)) }
 
   for tablet in [2, 1, 3] {
     dig.sync(tablet)

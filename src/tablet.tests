@@ -91,7 +91,7 @@ test "a link to another tablet's find is pending until that find is learned" {
   link = joins(id(1, 1), id(2, 1))
   tablet.write(:link(link))
   tablet.receive(page(0, [find(1, 1), find(3, 1)]), 0s)
-  expect links.status(tablet.catalog, link) == :pending(id(2, 1))
+  expect links.status(tablet.catalog, link) == :waiting(id(2, 1))
   tablet.receive(page(2, [find(2, 1)]), 0s)
   expect links.status(tablet.catalog, link) == :resolved(1, 3)
 }
