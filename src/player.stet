@@ -1,16 +1,16 @@
 // Plays a script's steps on a site, with no clock and no chance.
 import ./history { Envelope, Node }
+import ./listing { catalog_text }
 import ./messages { Stub }
 import ./network { PacketId }
 import ./notebook
 import ./notes { Content, TabletId }
-import ./report { catalog_text }
 import ./script { Step }
 import ./settling
 import ./site { Site, keeps_saved }
 import ./station { is_idle }
 import ./tablet { Tablet, UndoRefusal }
-import ./trace { envelope_text, happening_text, node_text, note_text }
+import ./words { crash_text, envelope_text, node_text, note_text, restart_text, saved_text }
 
 // A tablet's timer decides nothing in a script, so any time will do.
 const now = 0s
@@ -123,7 +123,7 @@ fn Player.write(edit self, id: TabletId, content: Content) -> Text {
   @refuse_if_down(:tablet(id))
   @site.write(id, content) catch reason { fail Refusal.bad_link(reason) }
   [note] = @site.save_tablet(id, now) else panic("all but this note was saved already")
-  happening_text(:noted(note))
+  saved_text(note)
 }
 
 fn Player.undo(edit self, id: TabletId) -> Text {
@@ -189,13 +189,13 @@ fn Player.deliver_cut(edit self, name: Str, surviving: Size) -> Text {
   sent = @deliverable(name)
   hand_over(edit @site, sent)
   cut_power(edit @site, sent.receiver(), surviving)
-  happening_text(:crashed(sent.receiver(), was_writing: true))
+  crash_text(sent.receiver(), was_writing: true)
 }
 
 fn Player.crash(edit self, node: Node) -> Text {
   @refuse_if_down(node)
   cut_power(edit @site, node, surviving: 0)
-  happening_text(:crashed(node, was_writing: false))
+  crash_text(node, was_writing: false)
 }
 
 // Up to this many of the node's unsaved entries reach its disk.
@@ -213,7 +213,7 @@ fn Player.restart(edit self, node: Node) -> Text {
     :tablet(id) => @site.restart_tablet(id, now)
   }
 
-  happening_text(:restarted(node))
+  restart_text(node)
 }
 
 fn Player.sync(edit self, id: TabletId) -> Text {
