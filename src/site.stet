@@ -12,7 +12,7 @@ import ./station {
   Station, changes_only, has_learned, is_genuine, is_idle, is_level, is_marked_sent, is_taken_back,
   lines_taken_back,
 }
-import ./tablet { Files, Tablet, holds, is_next_request, news }
+import ./tablet { TabletDisk, Tablet, holds, is_next_request, news }
 
 pub type Site {
   pub readonly ledger: List<Entry>,  // the registrar's disk
@@ -133,7 +133,7 @@ pub fn Site.new(tablets: Size) -> Site {
   site.stations.reserve(tablets)  // A count that could never fit then fails before it fills memory.
   site.restart_registrar()
   for id in 1..=tablets {
-    site.stations[id] = Station { disk: Files {}, running: none }
+    site.stations[id] = Station { disk: TabletDisk {}, running: none }
     site.restart_tablet(id, 0s)
   }
 

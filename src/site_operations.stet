@@ -205,7 +205,7 @@ pub fn Site.save_tablet(edit self, id: TabletId, now: Duration) -> List<Note> {
 
   // All that the tablet held is now on the disk, and its recorder sees each new note, in order.
   claim if (old @stations)[id].running is some(tablet) {
-    @stations[id].disk == Files {
+    @stations[id].disk == TabletDisk {
       lines: tablet.notebook.lines,
       entries: tablet.catalog.entries,
       taken_back: tablet.notebook.taken_back,

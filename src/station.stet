@@ -2,11 +2,11 @@
 import ./catalog { Entry, is_entered }
 import ./notebook { is_written }
 import ./notes { Line, Note, NoteId, TabletId }
-import ./tablet { Files, Tablet }
+import ./tablet { TabletDisk, Tablet }
 
 // A tablet's disk, and its memory, which is none while it's down. What it held when it `crashed` is
 // only kept so that a restart needn't take as long as the disk is large.
-pub data Station { disk: Files, running: Tablet?, crashed: Tablet? = none }
+pub data Station { disk: TabletDisk, running: Tablet?, crashed: Tablet? = none }
 
 // The tablet is running, and all that it holds is on its disk.
 pub spec fn is_idle(station: Station) -> Bool {
@@ -17,7 +17,7 @@ pub spec fn is_idle(station: Station) -> Bool {
 
 // This tablet's disk has the whole catalog, and the catalog has every note that stands on that
 // disk.
-pub spec fn is_level(id: TabletId, disk: Files, ledger: [Entry]) -> Bool {
+pub spec fn is_level(id: TabletId, disk: TabletDisk, ledger: [Entry]) -> Bool {
   disk.entries == ledger and every line in 1..=disk.lines.size {
     disk.taken_back.has(line) or is_entered(NoteId { tablet: id, line }, ledger)
   }
@@ -56,7 +56,7 @@ pub spec fn changes_only(
 pub spec fn has_learned(before: Station, after: Station, entries: [Entry]) -> Bool {
   before.running is some(was)
     and after.running is some(tablet)
-    and after.disk == Files { ..before.disk, last_sent: after.disk.last_sent }
+    and after.disk == TabletDisk { ..before.disk, last_sent: after.disk.last_sent }
     and tablet.notebook.lines == was.notebook.lines
     and tablet.catalog.entries == was.catalog.entries + entries
 }

@@ -10,12 +10,15 @@ import ./schedule { Schedule }
 
 // What a tablet saves: its notebook, its copy of the catalog, which lines were taken back, and how
 // far it has sent. Each only ever grows.
-pub data Files {
+pub data TabletDisk {
   lines: List<Content> = [],
   entries: List<Entry> = [],
   taken_back: Set<Line> = Set(),
   last_sent: Size = 0,
 }
+
+// What a tablet has yet to append to its disk.
+pub data Unsaved { lines: List<Content>, entries: List<Entry> }
 
 pub type UndoRefusal = nothing_to_undo | already_sent(NoteId)
 
@@ -38,7 +41,7 @@ pub type Tablet {
   }
 
 // Starts from what's on the disk, which is nothing the first time.
-pub fn Tablet.start(id: TabletId, disk: Files, now: Duration) -> Tablet {
+pub fn Tablet.start(id: TabletId, disk: TabletDisk, now: Duration) -> Tablet {
   require disk.taken_back.all(line => line <= disk.lines.size)
 
   claim succeeds == is_sound(disk.entries)
@@ -66,7 +69,7 @@ pub fn Tablet.start(id: TabletId, disk: Files, now: Duration) -> Tablet {
 }
 
 // All that's on the disk is in the tablet's memory too, and the disk has the notes that it saved.
-pub spec fn holds(tablet: Tablet, disk: Files) -> Bool {
+pub spec fn holds(tablet: Tablet, disk: TabletDisk) -> Bool {
   disk.lines.is_prefix_of(tablet.notebook.lines)
     and disk.entries.is_prefix_of(tablet.catalog.entries)
     and disk.taken_back == tablet.notebook.taken_back
@@ -75,7 +78,7 @@ pub spec fn holds(tablet: Tablet, disk: Files) -> Bool {
 
 // A quick way to `start` from the disk that this tablet left when it crashed. It doesn't read again
 // what it already holds.
-pub fn Tablet.restarted(take self, disk: Files, now: Duration) -> Tablet {
+pub fn Tablet.restarted(take self, disk: TabletDisk, now: Duration) -> Tablet {
   proved require holds(self, disk)
 
   claim result.notebook == Notebook.open(old @notebook.tablet, disk.lines, disk.taken_back)
@@ -115,7 +118,7 @@ pub fn Tablet.restarted(take self, disk: Files, now: Duration) -> Tablet {
 }
 
 // Nothing that wasn't on the disk outlives a crash.
-pub proof fn restart_is_fresh(crashed: Tablet, disk: Files, now: Duration) {
+pub proof fn restart_is_fresh(crashed: Tablet, disk: TabletDisk, now: Duration) {
   require holds(crashed, disk)
 
   claim if Tablet.start(crashed.notebook.tablet, disk, now) returns fresh {
@@ -152,8 +155,8 @@ pub fn Tablet.has_unsaved(self) -> Bool {
   @notebook.saved < @notebook.lines.size or @saved_entries < @catalog.entries.size
 }
 
-pub fn Tablet.unsaved(self) -> Files {
-  Files { lines: @notebook.unsaved(), entries: @catalog.entries[@saved_entries..] }
+pub fn Tablet.unsaved(self) -> Unsaved {
+  Unsaved { lines: @notebook.unsaved(), entries: @catalog.entries[@saved_entries..] }
 }
 
 // Says that everything in `unsaved` is now on disk. Returns the new notes, whose provisional

@@ -3,7 +3,7 @@ import ./samples { find, id, joins }
 
 // Tablet 1, with this many finds on its disk.
 fn tablet_with(finds: Size) -> Tablet {
-  Tablet.start(1, Files { lines: List.filled(finds, :find("shard")) }, 0s)
+  Tablet.start(1, TabletDisk { lines: List.filled(finds, :find("shard")) }, 0s)
 }
 
 // An answer from a catalog that holds only finds.
@@ -79,7 +79,7 @@ test "answers may overlap, come late, or leave a gap" {
 test "after a restart, a tablet has its numbers and uploads only the rest" {
   var before = tablet_with(2)
   before.receive(page(0, [find(1, 1)]), 0s)
-  disk = Files { lines: before.notebook.lines, entries: before.unsaved().entries }
+  disk = TabletDisk { lines: before.notebook.lines, entries: before.unsaved().entries }
 
   var tablet = Tablet.start(1, disk, 1m)
   expect tablet.catalog.number_of(id(1, 1)) == 1
@@ -101,7 +101,7 @@ test "a quick restart gives just the tablet that starting from the disk does" {
   tablet.write(:find("unsaved"))
   _ = tablet.next_request(0s)
   tablet.receive(page(0, [find(1, 1), find(2, 1), find(1, 3), find(1, 2)]), 1s)
-  disk = Files {
+  disk = TabletDisk {
     lines: tablet.notebook.lines[..each(3..=4)],
     entries: tablet.catalog.entries[..each(0..=4)],
   }
@@ -120,7 +120,8 @@ test "notes can be taken back as far as one that the catalog has" {
 
 test "a note still counts as sent when a later request stops short of it" {
   // A crash lost the entries for the first 32 notes, after the 33rd had been sent.
-  var tablet = Tablet.start(1, Files { lines: List.filled(34, :find("shard")), last_sent: 33 }, 0s)
+  var tablet =
+    Tablet.start(1, TabletDisk { lines: List.filled(34, :find("shard")), last_sent: 33 }, 0s)
   expect tablet.next_request(0s)?.notes.last() == find(1, 32)
   expect tablet.undo() == find(1, 34)
   expect tablet.undo() fails :already_sent(named) and named == id(1, 33)
@@ -140,7 +141,7 @@ test "a quick restart is the same too when a note was taken back" {
   tablet.write(:find("shard"))
   _ = tablet.mark_saved(0s)
   tablet.receive(page(0, [find(1, 1), find(1, 3), find(2, 1)]), 1s)
-  disk = Files {
+  disk = TabletDisk {
     lines: tablet.notebook.lines,
     entries: tablet.catalog.entries[..each(0..=3)],
     taken_back: Set.of([2]),
