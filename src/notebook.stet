@@ -185,7 +185,7 @@ fn Notebook.standing_note(self, at: Size) -> Note {
 }
 
 // Returns up to `limit` standing notes after the first `skipped`.
-pub fn Notebook.saved_notes(self, skipped: Size, limit: Size) -> List<Note> {
+pub fn Notebook.standing_batch(self, skipped: Size, limit: Size) -> List<Note> {
   require skipped <= @standing.size
 
   claim result.size == min(limit, @standing.size - skipped)
@@ -194,4 +194,11 @@ pub fn Notebook.saved_notes(self, skipped: Size, limit: Size) -> List<Note> {
   }
 
   List.filled_by(min(limit, @standing.size - skipped), i => @standing_note(skipped + i))
+}
+
+// Returns all the standing notes after the first `skipped`.
+pub fn Notebook.standing_after(self, skipped: Size) -> List<Note> {
+  require skipped <= @standing.size
+
+  @standing_batch(skipped, @standing.size - skipped)
 }

@@ -3,11 +3,11 @@ import ./samples { find, id, joins }
 test "a find has no provisional number until it's saved" {
   var notebook = Notebook.open(2, [])
   notebook.write(:find("coin"))
-  expect notebook.saved_notes(0, 9) == []
+  expect notebook.standing_after(0) == []
   expect notebook.unsaved() == [:find("coin")]
 
   notebook.mark_saved()
-  expect notebook.saved_notes(0, 9) == [find(2, 1, "coin")]
+  expect notebook.standing_after(0) == [find(2, 1, "coin")]
   expect notebook.unsaved() == []
 }
 
@@ -16,8 +16,8 @@ test "provisional numbers carry on after a restart" {
   notebook.write(:find("bead"))
   notebook.write(:find("nail"))
   notebook.mark_saved()
-  expect notebook.saved_notes(0, 2) == [find(2, 1, "coin"), find(2, 2, "bead")]
-  expect notebook.saved_notes(2, 2) == [find(2, 3, "nail")]
+  expect notebook.standing_batch(0, 2) == [find(2, 1, "coin"), find(2, 2, "bead")]
+  expect notebook.standing_batch(2, 2) == [find(2, 3, "nail")]
 }
 
 test "a link may name any other tablet's find, but only saved finds of its own" {
@@ -49,11 +49,11 @@ test "notes are taken back last first, and their lines aren't used again" {
   expect notebook.take_back() == find(2, 3, "nail")
   notebook.write(:find("pin"))
   notebook.mark_saved()
-  expect notebook.saved_notes(1, 2) == [find(2, 2, "bead"), find(2, 4, "pin")]
+  expect notebook.standing_batch(1, 2) == [find(2, 2, "bead"), find(2, 4, "pin")]
 
   expect notebook.take_back() == find(2, 4, "pin")
   expect notebook.take_back() == find(2, 2, "bead")
-  expect notebook.saved_notes(0, 9) == [find(2, 1, "coin")]
+  expect notebook.standing_after(0) == [find(2, 1, "coin")]
   expect notebook == Notebook.open(2, notebook.lines, Set.of([2, 3, 4]))
 }
 

@@ -10,7 +10,7 @@ import ./site { Site }
 import ./station { is_level }
 
 // All that can happen on a site apart from a loss, a crash or a restart.
-pub type Step =
+pub type Action =
   | write(TabletId, Content)
   | undo(TabletId)
   | call(TabletId)
@@ -70,16 +70,16 @@ spec fn is_served(site: Site, id: TabletId, have: Size) -> Bool {
     and (entries_held(site, id) > have or is_in_flight(site, id, have) or is_queued(site, id, have))
 }
 
-// A step that names a tablet that's down, a packet that isn't in flight or entries that the ledger
-// lacks does nothing. Nor does an undo while a note is unsaved.
-fn take_step(edit site: Site, step: Step, now: Duration) {
+// An action that names a tablet that's down, a packet that isn't in flight or entries that the
+// ledger lacks does nothing. Nor does an undo while a note is unsaved.
+fn take_action(edit site: Site, action: Action, now: Duration) {
   claim every id: TabletId {
     every have: Size {
       if is_served(old site, id, have) { is_served(site, id, have) }
     }
   }
 
-  match step {
+  match action {
     :write(id, content) => if site.stations.get(id)?.running is not none {
       site.write(id, content) catch _ {}
     }
@@ -97,8 +97,8 @@ fn take_step(edit site: Site, step: Step, now: Duration) {
   }
 }
 
-// A tablet calls, and then any steps happen, at any times.
-pub fn call_among(edit site: Site, id: TabletId, steps: [(Step, Duration)]) {
+// A tablet calls, and then any actions happen, at any times.
+pub fn call_among(edit site: Site, id: TabletId, actions: [(Action, Duration)]) {
   proved require is_ready(site, id)
 
   // If it was behind, then by the time that its messages have all landed, it has more of the
@@ -112,9 +112,9 @@ pub fn call_among(edit site: Site, id: TabletId, steps: [(Step, Duration)]) {
   spec have = site.stations[id].disk.entries.size
   request = call_when_due(edit site, id)
   prove if is_behind { brings_news(site.network.in_flight[request], site, id, have) }
-  for (step, now) in steps {
+  for (action, now) in actions {
     invariant if is_behind { is_served(site, id, have) }
 
-    take_step(edit site, step, now)
+    take_action(edit site, action, now)
   }
 }

@@ -4,7 +4,7 @@ test "a call is served although another tablet's call and a repeat get there fir
   _ = site.save_tablet(1, 0s)
 
   // Packets are numbered as they're sent, so tablet 1's call is packet 1.
-  steps: List<Step> = [
+  actions: List<Action> = [
     :write(2, :find("bead")),
     :save_tablet(2),
     :call(2),
@@ -19,7 +19,7 @@ test "a call is served although another tablet's call and a repeat get there fir
     :deliver(PacketId(5)),
   ]
 
-  call_among(edit site, 1, steps.map(step => (step, 1s)))
+  call_among(edit site, 1, actions.map(action => (action, 1s)))
   expect site.network.in_flight.keys() == [PacketId(4)]
   expect site.ledger.map(entry => entry.note.content) == [:find("bead"), :find("coin")]
   expect site.tablet(1)?.catalog.entries == site.ledger

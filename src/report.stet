@@ -17,7 +17,7 @@ pub fn verdict_text(verdict: Verdict, ended: Duration) -> Text {
 fn tablets_text(site: Site) -> Text {
   rows: List<List<Text>> = site.stations.map((id, station) => {
     tablet = station.running else return ["T{id}", "down"]
-    waiting = tablet.notebook.standing.size - tablet.confirmed
+    waiting = tablet.notebook.standing.size - tablet.entered
     [
       "T{id}",
       "has {tablet.catalog.entries.size.with_commas()} of {site.ledger.size.with_noun("entry", "entries")}",

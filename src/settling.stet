@@ -45,7 +45,7 @@ pub fn call_when_due(edit site: Site, id: TabletId) -> PacketId {
 
   // The first note that it uploads isn't in its own catalog, so that note at least will be news.
   prove if tablet.has_uploads() {
-    not is_entered(tablet.notebook.standing_id(tablet.confirmed), tablet.catalog.entries)
+    not is_entered(tablet.notebook.standing_id(tablet.entered), tablet.catalog.entries)
   }
 
   now = tablet.due()

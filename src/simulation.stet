@@ -31,9 +31,9 @@ type Event =
 
 // What the simulation keeps for each tablet, beside the site.
 data Desk {
-  unconfirmed: List<Content> = [],  // what the recorder has noted, and not yet seen saved
-  confirmed: Size = 0,              // how many notes the recorder has seen saved
-  alarm: Duration? = none,          // when the tablet was last set to wake
+  awaiting_save: List<Content> = [],  // what the recorder has noted, and not yet seen saved
+  seen_saved: Size = 0,               // how many notes the recorder has seen saved
+  alarm: Duration? = none,            // when the tablet was last set to wake
 }
 
 pub type Verdict = settled | never_settled | broken(Violation)
@@ -46,7 +46,7 @@ pub type Simulation {
   site: Site,
   weather: Weather,
   desks: Map<TabletId, Desk>,
-  unconfirmed: Int,  // how many of the day's notes no recorder has yet seen saved
+  notes_left: Int,  // how many of the day's notes no recorder has yet seen saved
   agenda: Agenda<Event> = Agenda.new(),
   audit: Audit = Audit.new(),
   bags: List<NoteId> = [],
@@ -82,7 +82,7 @@ pub fn Simulation.new(settings: Settings) -> Simulation {
     site: Site.new(settings.tablets),
     weather: Weather.new(settings),
     desks: Map.of_pairs(List.filled_by(settings.tablets, i => (i + 1, Desk {}))),
-    unconfirmed: settings.finds + settings.links,
+    notes_left: settings.finds + settings.links,
   }
 
   simulation.plan_work()
@@ -149,7 +149,7 @@ fn Simulation.handle(edit self, event: Event) {
 }
 
 fn Simulation.note(edit self, id: TabletId, content: Content) {
-  @desks[id].unconfirmed.push(content)
+  @desks[id].awaiting_save.push(content)
   if @down.has(:tablet(id)) { return }
   enter(edit @site, id, content)
   @tend_tablet(id)
@@ -160,16 +160,16 @@ fn enter(edit site: Site, id: TabletId, content: Content) {
 }
 
 // The recorder sees that these notes are saved, and writes each find's number on its bag.
-fn Simulation.confirm(edit self, id: TabletId, saved: [Note]) {
+fn Simulation.see_saved(edit self, id: TabletId, saved: [Note]) {
   for i, note in saved {
-    @audit.check_receipt(note.id, @desks[id].unconfirmed[i])
+    @audit.check_receipt(note.id, @desks[id].awaiting_save[i])
     @record(:noted(note))
     if note.content is :find(_) { @bags.push(note.id) }
   }
 
-  @desks[id].unconfirmed.remove_range(0, saved.size)
-  @desks[id].confirmed += saved.size
-  @unconfirmed -= saved.size
+  @desks[id].awaiting_save.remove_range(0, saved.size)
+  @desks[id].seen_saved += saved.size
+  @notes_left -= saved.size
 }
 
 fn Simulation.transmit(edit self, packet: PacketId) {
@@ -225,7 +225,7 @@ fn Simulation.finish_write(edit self, node: Node) {
   if @down.has(node) { return }
   match node {
     :registrar => @site.save_registrar()
-    :tablet(id) => @confirm(id, @site.save_tablet(id, @agenda.now))
+    :tablet(id) => @see_saved(id, @site.save_tablet(id, @agenda.now))
   }
 
   @tend(node)
@@ -264,9 +264,8 @@ fn Simulation.restart(edit self, node: Node) {
       @site.restart_tablet(id, @agenda.now)
 
       // The recorder looks for what survived the crash, and enters the rest again.
-      notebook = @running(id).notebook
-      @confirm(id, notebook.saved_notes(@desks[id].confirmed, notebook.saved))
-      for content in @desks[id].unconfirmed { enter(edit @site, id, content) }
+      @see_saved(id, @running(id).notebook.standing_after(@desks[id].seen_saved))
+      for content in @desks[id].awaiting_save { enter(edit @site, id, content) }
     }
   }
 
@@ -327,7 +326,7 @@ fn Simulation.inspect(edit self) {
 }
 
 fn Simulation.is_settled(self) -> Bool {
-  if @agenda.now <= @weather.quiet_at or @unconfirmed > 0 or not @down.is_empty() { return false }
+  if @agenda.now <= @weather.quiet_at or @notes_left > 0 or not @down.is_empty() { return false }
   for id in 1..=@settings.reachable() {
     if not @site.is_in_sync(id) { return false }
   }

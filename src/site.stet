@@ -154,7 +154,7 @@ pub fn Site.is_in_sync(self, id: TabletId) -> Bool {
 
   tablet = @tablet(id) else return false
   prove if tablet.has_uploads() {
-    not is_entered(tablet.notebook.standing_id(tablet.confirmed), tablet.catalog.entries)
+    not is_entered(tablet.notebook.standing_id(tablet.entered), tablet.catalog.entries)
   }
 
   not tablet.has_unsaved()

@@ -107,7 +107,7 @@ type SomeTablet = Int where 1 <= it <= 3
 type Few = Int where 0 <= it <= 2
 
 // A packet is chosen by its place among those in flight.
-type Step =
+type Move =
   | find(SomeTablet)
   | link(SomeTablet, from: (SomeTablet, Few), to: (SomeTablet, Few))
   | undo(SomeTablet)
@@ -126,9 +126,9 @@ fn Dig.packet(self, choice: u8) -> PacketId? {
   if packets.is_empty() { none } else { packets[Int(choice) % packets.size] }
 }
 
-// Each find is labeled with its step, so that the test can tell which object a number went to.
-fn Dig.step(edit self, step: Step, label: Str) {
-  match step {
+// Each find is labeled with its move, so that the test can tell which object a number went to.
+fn Dig.make(edit self, move: Move, label: Str) {
+  match move {
     :find(tablet) => @site.write(tablet, :find(label))
     :link(tablet, from, to) => {
       @site.write(tablet, :link(joins(id(from.0, from.1 + 1), id(to.0, to.1 + 1)))) catch _ {}
@@ -161,12 +161,12 @@ fn Dig.step(edit self, step: Step, label: Str) {
 }
 
 test "after any steps, no object has changed its number, and a few syncs settle it all" (
-  steps: List<Step>,
+  moves: List<Move>,
 ) {
   var dig = Dig {}, seen = Set<(Text, Int)>()
-  settling: List<Step> = List.filled_by(3 * (steps.size / 32 + 3), i => :sync(i % 3 + 1))
-  for at, step in steps + settling {
-    dig.step(step, "object {at}")
+  settling: List<Move> = List.filled_by(3 * (moves.size / 32 + 3), i => :sync(i % 3 + 1))
+  for at, move in moves + settling {
+    dig.make(move, "object {at}")
     for tablet in 1..=3 {
       for entry in (dig.site.tablet(tablet) else panic("it was restarted")).catalog.entries {
         if entry.note.content is :find(label) and entry.number is some(number) {

@@ -26,19 +26,17 @@ pub type Tablet {
   pub readonly notebook: Notebook,
   pub readonly catalog: Catalog,
   pub readonly saved_entries: Size,  // how many of the catalog's entries are on disk
-  pub readonly confirmed: Size,      // how many of the standing notes it has seen in the catalog
+  pub readonly entered: Size,        // how many of the standing notes it has seen in the catalog
   pub readonly last_sent: Size,      // the furthest line that any request has carried, or 0
   schedule: Schedule,
 }
-  claim @saved_entries <= @catalog.entries.size and @confirmed <= @notebook.standing.size
+  claim @saved_entries <= @catalog.entries.size and @entered <= @notebook.standing.size
 
   // A tablet only stops uploading a note once it's in the catalog, or has been taken back.
-  claim every at in 0..@confirmed { @catalog.has(@notebook.standing_id(at)) }
+  claim every at in 0..@entered { @catalog.has(@notebook.standing_id(at)) }
 
   // And it does stop then, so each batch starts with a note that it hasn't seen there.
-  claim if @confirmed < @notebook.standing.size {
-    not @catalog.has(@notebook.standing_id(@confirmed))
-  }
+  claim if @entered < @notebook.standing.size { not @catalog.has(@notebook.standing_id(@entered)) }
 
 // Starts from what's on the disk, which is nothing the first time.
 pub fn Tablet.start(id: TabletId, disk: TabletDisk, now: Duration) -> Tablet {
@@ -57,12 +55,12 @@ pub fn Tablet.start(id: TabletId, disk: TabletDisk, now: Duration) -> Tablet {
 
   notebook = Notebook.open(id, disk.lines, disk.taken_back)
   catalog = Catalog.restore(disk.entries)
-  confirmed = count_confirmed(notebook, catalog, 0)
+  entered = count_entered(notebook, catalog, 0)
   Tablet {
     notebook,
     catalog,
     saved_entries: disk.entries.size,
-    confirmed,
+    entered,
     last_sent: disk.last_sent,
     schedule: Schedule.new(now),
   }
@@ -86,9 +84,9 @@ pub fn Tablet.restarted(take self, disk: TabletDisk, now: Duration) -> Tablet {
   claim result.last_sent == disk.last_sent and result.schedule == Schedule.new(now)
 
   // A note whose entry was lost has to be uploaded again.
-  var known = @confirmed
+  var known = @entered
   for at, lost in @catalog.entries[disk.entries.size..] {
-    invariant known <= @confirmed
+    invariant known <= @entered
     invariant every entry in @catalog.entries[disk.entries.size..][..at] {
       every i in 0..known { entry.note.id != @notebook.standing_id(i) }
     }
@@ -106,12 +104,12 @@ pub fn Tablet.restarted(take self, disk: TabletDisk, now: Duration) -> Tablet {
     disk.taken_back,
   )
   catalog = @catalog.rewound(disk.entries.size)
-  confirmed = count_confirmed(notebook, catalog, known)
+  entered = count_entered(notebook, catalog, known)
   Tablet {
     notebook,
     catalog,
     saved_entries: disk.entries.size,
-    confirmed,
+    entered,
     last_sent: disk.last_sent,
     schedule: Schedule.new(now),
   }
@@ -175,17 +173,17 @@ pub fn Tablet.mark_saved(edit self, now: Duration) -> List<Note> {
 
   before = @notebook.standing.size
   @notebook.mark_saved()
-  @confirmed = count_confirmed(@notebook, @catalog, @confirmed)
+  @entered = count_entered(@notebook, @catalog, @entered)
   @saved_entries = @catalog.entries.size
   if @notebook.standing.size > before { @schedule.hurry(now) }
-  @notebook.saved_notes(before, @notebook.saved)
+  @notebook.standing_after(before)
 }
 
-pub fn Tablet.has_uploads(self) -> Bool { @confirmed < @notebook.standing.size }
+pub fn Tablet.has_uploads(self) -> Bool { @entered < @notebook.standing.size }
 
 // The standing notes that its catalog lacks, in the notebook's order.
 pub fn Tablet.unentered(self) -> List<Note> {
-  @notebook.saved_notes(@confirmed, @notebook.saved).filter(note => not @catalog.has(note.id))
+  @notebook.standing_after(@entered).filter(note => not @catalog.has(note.id))
 }
 
 pub fn Tablet.due(self) -> Duration { @schedule.due }
@@ -196,10 +194,9 @@ pub fn Tablet.last_call(self) -> Duration { @schedule.last_call }
 pub spec fn is_next_request(request: Request, tablet: Tablet) -> Bool {
   request.tablet == tablet.notebook.tablet
     and request.have == tablet.catalog.entries.size
-    and request.notes.size
-      == min(max_upload_notes, tablet.notebook.standing.size - tablet.confirmed)
+    and request.notes.size == min(max_upload_notes, tablet.notebook.standing.size - tablet.entered)
     and every i, note in request.notes {
-      note.id == tablet.notebook.standing_id(tablet.confirmed + i)
+      note.id == tablet.notebook.standing_id(tablet.entered + i)
     }
 }
 
@@ -240,7 +237,7 @@ pub fn Tablet.next_request(edit self, now: Duration) -> Request? {
 
   if now < @due() { return none }
   @schedule.back_off(now)
-  notes = @notebook.saved_notes(@confirmed, max_upload_notes)
+  notes = @notebook.standing_batch(@entered, max_upload_notes)
   proof earlier_lines_come_first(@notebook)
 
   // After a crash that lost entries, a request may end before an earlier one did.
@@ -274,7 +271,7 @@ pub fn Tablet.receive(edit self, answer: Answer, now: Duration) {
   // after the last.
   claim @due() == (old self).due()
     or @due() == min((old self).due(), now)
-    or (@due() == @last_call() + 5s and @confirmed == @notebook.standing.size)
+    or (@due() == @last_call() + 5s and @entered == @notebook.standing.size)
   claim @last_call() == (old self).last_call()
 
   // An answer to a request from before a crash may start after entries that the crash lost.
@@ -283,7 +280,7 @@ pub fn Tablet.receive(edit self, answer: Answer, now: Duration) {
 
   for i in (have - answer.start)..answer.entries.size {
     @catalog.copy_entry(answer.entries[i])
-    @confirmed = count_confirmed(@notebook, @catalog, @confirmed)
+    @entered = count_entered(@notebook, @catalog, @entered)
   }
 
   // Only news prompts another request, or each repeated answer would start an exchange of its own.
@@ -295,7 +292,7 @@ pub fn Tablet.receive(edit self, answer: Answer, now: Duration) {
 }
 
 // Counts the standing notes up to the first that isn't in the catalog. The first `known` are.
-fn count_confirmed(notebook: Notebook, catalog: Catalog, known: Size) -> Size {
+fn count_entered(notebook: Notebook, catalog: Catalog, known: Size) -> Size {
   var count = known
   while count < notebook.standing.size and catalog.has(notebook.standing_id(count)) { count += 1 }
 
