@@ -2,9 +2,8 @@
 import ./catalog { Number }
 import ./links
 import ./messages { Message }
+import ./nodes { Node }
 import ./notes { Link, Note, NoteId, TabletId }
-
-pub type Node = registrar | tablet(TabletId)
 
 // What a message is about, without its contents.
 pub type Envelope =

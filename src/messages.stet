@@ -1,5 +1,6 @@
 // The two messages. Each makes sense alone, so either may be lost, delayed or repeated.
 import ./catalog { Entry }
+import ./nodes { Node }
 import ./notes { Note, TabletId }
 
 // These keep one message small. Whatever doesn't fit goes in the next exchange.
@@ -14,6 +15,13 @@ pub data Request { tablet: TabletId, have: Size, notes: List<Note> }
 pub data Answer { tablet: TabletId, start: Size, entries: List<Entry>, has_more: Bool }
 
 pub type Message = request(Request) | answer(Answer)
+
+pub fn Message.receiver(self) -> Node {
+  match self {
+    :request(_) => :registrar
+    :answer(answer) => :tablet(answer.tablet)
+  }
+}
 
 pub spec fn is_excerpt(answer: Answer, entries: [Entry]) -> Bool {
   answer.start + answer.entries.size <= entries.size

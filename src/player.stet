@@ -1,15 +1,16 @@
 // Plays a script's steps on a site, with no clock and no chance.
-import ./history { Envelope, Node }
+import ./history { Envelope }
 import ./listing { catalog_text }
 import ./messages { Stub }
 import ./network { PacketId }
+import ./nodes { Node }
 import ./notebook
 import ./notes { Content, TabletId }
 import ./script { Step }
 import ./settling
 import ./site { Site, keeps_saved }
 import ./station { is_idle }
-import ./tablet { Tablet, UndoRefusal }
+import ./tablet { UndoRefusal }
 import ./words { crash_text, envelope_text, node_text, note_text, restart_text, saved_text }
 
 // A tablet's timer decides nothing in a script, so any time will do.
@@ -35,24 +36,25 @@ pub fn Refusal.reason(self) -> Text {
   }
 }
 
-// A message that may be delivered again. A request stays in flight, and copies of it are delivered.
-// Keeping every answer whole as well could take gigabytes.
-type Sent = request(PacketId) | answer(Stub)
+// A message that may be delivered again.
+data Sent { receiver: Node, kept: Kept }
 
-fn Sent.receiver(self) -> Node {
-  match self {
-    :request(_) => :registrar
-    :answer(stub) => :tablet(stub.tablet)
-  }
-}
+// A request stays in flight, and copies of it are delivered. Keeping every answer whole as well
+// could take gigabytes.
+type Kept = request(PacketId) | answer(Stub)
 
 pub type Player { site: Site, messages: Map<Text, Sent> = Map() }
   // Each step saves what it changes, so all that a node can show is on its disk.
   claim every _, station in @site.stations { station.running is none or is_idle(station) }
   claim settling.is_registrar_saved(@site)
 
+  // Each message is filed with its true receiver, and each request is still in flight.
   claim every _, sent in @messages {
-    if sent is :request(packet) { @site.network.in_flight.get(packet) is some(:request(_)) }
+    match sent.kept {
+      :request(packet) =>
+        sent.receiver == :registrar and @site.network.in_flight.get(packet) is some(:request(_))
+      :answer(stub) => sent.receiver == :tablet(stub.tablet)
+    }
   }
 
   // No step changes or loses a saved assignment or note.
@@ -69,7 +71,7 @@ pub fn Player.play_line(edit self, line: Int, step: Step) -> Text {
 spec fn Player.reaches(self, step: Step, id: TabletId) -> Bool {
   match step {
     :deliver(name) | :deliver_cut(name, _) =>
-      @messages.get(name) is some(:answer(stub)) and stub.tablet == id
+      @messages.get(name) is some(sent) and sent.kept is :answer(stub) and stub.tablet == id
     :sync(synced) => synced == id
     :settle => true
     else => false
@@ -104,19 +106,8 @@ fn Player.play(edit self, step: Step) -> Text {
   }
 }
 
-fn Player.is_running(self, node: Node) -> Bool {
-  match node {
-    :registrar => @site.registrar is not none
-    :tablet(id) => @site.tablet(id) is not none
-  }
-}
-
 fn Player.refuse_if_down(self, node: Node) {
-  if not @is_running(node) { fail Refusal.down(node) }
-}
-
-fn Player.tablet(self, id: TabletId) -> read Tablet {
-  @site.tablet(id) else panic("the tablet is running")
+  if not @site.is_running(node) { fail Refusal.down(node) }
 }
 
 fn Player.write(edit self, id: TabletId, content: Content) -> Text {
@@ -134,7 +125,7 @@ fn Player.undo(edit self, id: TabletId) -> Text {
 
 fn Player.send(edit self, id: TabletId) -> Text {
   @refuse_if_down(:tablet(id))
-  due = @tablet(id).due()
+  due = @site.running_tablet(id).due()
   @announce(@site.call(id, due) else panic("the tablet is due"))
 }
 
@@ -142,11 +133,12 @@ fn Player.send(edit self, id: TabletId) -> Text {
 fn Player.announce(edit self, packet: PacketId) -> Text {
   name = "m{@messages.size + 1}"
   envelope = Envelope.of(@site.network.in_flight[packet])
+  receiver = @site.network.in_flight[packet].receiver()
   if @site.network.in_flight[packet] is :answer(answer) {
-    @messages[name] = :answer(answer.stub())
+    @messages[name] = Sent { receiver, kept: :answer(answer.stub()) }
     @site.lose(packet)
   } else {
-    @messages[name] = :request(packet)
+    @messages[name] = Sent { receiver, kept: :request(packet) }
   }
 
   "{name}: {envelope_text(envelope)}"
@@ -155,13 +147,13 @@ fn Player.announce(edit self, packet: PacketId) -> Text {
 // Finds a message whose receiver is there to take it.
 fn Player.deliverable(self, name: Str) -> Sent {
   sent = @messages.get(name) else fail Refusal.no_message(name)
-  @refuse_if_down(sent.receiver())
+  @refuse_if_down(sent.receiver)
   sent
 }
 
 // Puts a message in its receiver's memory, which has yet to save it.
 fn hand_over(edit site: Site, sent: Sent) {
-  packet = match sent {
+  packet = match sent.kept {
     :request(request) => site.repeat(request)
     :answer(stub) => site.repeat_answer(stub)
   }
@@ -172,7 +164,7 @@ fn hand_over(edit site: Site, sent: Sent) {
 fn Player.deliver(edit self, name: Str) -> Text {
   sent = @deliverable(name)
   hand_over(edit @site, sent)
-  match sent.receiver() {
+  match sent.receiver {
     :registrar => {
       @site.save_registrar()
       [answer] = @site.answer() else panic("only this request was waiting")
@@ -180,7 +172,7 @@ fn Player.deliver(edit self, name: Str) -> Text {
     }
     :tablet(id) => {
       _ = @site.save_tablet(id, now)
-      size_text(:tablet(id), @tablet(id).catalog.entries.size)
+      size_text(:tablet(id), @site.running_tablet(id).catalog.entries.size)
     }
   }
 }
@@ -188,8 +180,8 @@ fn Player.deliver(edit self, name: Str) -> Text {
 fn Player.deliver_cut(edit self, name: Str, surviving: Size) -> Text {
   sent = @deliverable(name)
   hand_over(edit @site, sent)
-  cut_power(edit @site, sent.receiver(), surviving)
-  crash_text(sent.receiver(), was_writing: true)
+  cut_power(edit @site, sent.receiver, surviving)
+  crash_text(sent.receiver, was_writing: true)
 }
 
 fn Player.crash(edit self, node: Node) -> Text {
@@ -207,7 +199,7 @@ fn cut_power(edit site: Site, node: Node, surviving: Size) {
 }
 
 fn Player.restart(edit self, node: Node) -> Text {
-  if @is_running(node) { fail Refusal.running(node) }
+  if @site.is_running(node) { fail Refusal.running(node) }
   match node {
     :registrar => @site.restart_registrar()
     :tablet(id) => @site.restart_tablet(id, now)
@@ -220,7 +212,7 @@ fn Player.sync(edit self, id: TabletId) -> Text {
   @refuse_if_down(:tablet(id))
   @refuse_if_down(:registrar)
   settling.catch_up(edit @site, id, now)
-  size_text(:tablet(id), @tablet(id).catalog.entries.size)
+  size_text(:tablet(id), @site.running_tablet(id).catalog.entries.size)
 }
 
 fn Player.settle(edit self) -> Text {
@@ -237,7 +229,7 @@ fn Player.show(self, node: Node) -> Text {
       size_text(node, catalog.entries.size) + "\n" + catalog_text(catalog)
     }
     :tablet(id) => {
-      tablet = @tablet(id)
+      tablet = @site.running_tablet(id)
       catalog = tablet.catalog
       size_text(node, catalog.entries.size) + "\n" + catalog_text(catalog, tablet.unentered())
     }

@@ -1,5 +1,5 @@
 // Reads the lines of a script.
-import ./history { Node }
+import ./nodes { Node }
 import ./notes { Content, Line, Link, NoteId, Relation, TabletId }
 
 pub type Step =

@@ -2,14 +2,14 @@
 import random { Rng }
 import ./agenda { Agenda }
 import ./audit { Audit, Violation }
-import ./history { Envelope, Happening, Node, Tally }
+import ./history { Envelope, Happening, Tally }
 import ./ledger_news { LedgerNews }
 import ./network { PacketId }
+import ./nodes { Node }
 import ./notes { Content, Note, NoteId, TabletId }
 import ./recorders
 import ./settings { Settings }
 import ./site { Site }
-import ./tablet { Tablet }
 import ./weather { Weather, time_between }
 
 const fastest_write = 5ms
@@ -52,7 +52,6 @@ pub type Simulation {
   bags: List<NoteId> = [],
   writing: Set<Node> = Set(),
   doomed: Set<Node> = Set(),  // these will crash in their next write
-  down: Set<Node> = Set(),
   ledger_news: LedgerNews = LedgerNews.new(),
   tally: Tally = Tally {},
   unreported: List<Happening> = [],
@@ -150,7 +149,7 @@ fn Simulation.handle(edit self, event: Event) {
 
 fn Simulation.note(edit self, id: TabletId, content: Content) {
   @desks[id].awaiting_save.push(content)
-  if @down.has(:tablet(id)) { return }
+  if not @site.is_running(:tablet(id)) { return }
   enter(edit @site, id, content)
   @tend_tablet(id)
 }
@@ -192,13 +191,10 @@ fn Simulation.lose(edit self, packet: PacketId, envelope: Envelope) {
 }
 
 fn Simulation.arrive(edit self, packet: PacketId) {
-  envelope = Envelope.of(@site.network.in_flight[packet])
-  node: Node = match envelope {
-    :request(_, _, _) => :registrar
-    :answer(id, _, _) => :tablet(id)
-  }
-
-  if @down.has(node) or (node is :tablet(id) and not @weather.is_in_range(id, @agenda.now)) {
+  message = @site.network.in_flight[packet]
+  (envelope, node) = (Envelope.of(message), message.receiver())
+  is_away = node is :tablet(id) and not @weather.is_in_range(id, @agenda.now)
+  if is_away or not @site.is_running(node) {
     @lose(packet, envelope)
     return
   }
@@ -222,7 +218,7 @@ fn Simulation.finish_write(edit self, node: Node) {
   }
 
   @writing.swap_remove(node)
-  if @down.has(node) { return }
+  if not @site.is_running(node) { return }
   match node {
     :registrar => @site.save_registrar()
     :tablet(id) => @see_saved(id, @site.save_tablet(id, @agenda.now))
@@ -233,14 +229,14 @@ fn Simulation.finish_write(edit self, node: Node) {
 
 // None, some or all of what the node was writing reaches its disk.
 fn Simulation.crash(edit self, node: Node) {
-  if @down.has(node) { return }
+  if not @site.is_running(node) { return }
   match node {
     :registrar => {
       registrar = @site.registrar else panic("a node that isn't down is running")
       @site.crash_registrar(@rng.between(0, registrar.unsaved().size))
     }
     :tablet(id) => {
-      unsaved = @running(id).unsaved()
+      unsaved = @site.running_tablet(id).unsaved()
       @site.crash_tablet(
         id,
         @rng.between(0, unsaved.lines.size),
@@ -250,13 +246,11 @@ fn Simulation.crash(edit self, node: Node) {
     }
   }
 
-  @down.add(node)
   @record(:crashed(node, was_writing: @writing.has(node)))
   @agenda.add(time_between(edit @rng, fastest_restart, slowest_restart), :restart(node))
 }
 
 fn Simulation.restart(edit self, node: Node) {
-  @down.swap_remove(node)
   @record(:restarted(node))
   match node {
     :registrar => @site.restart_registrar()
@@ -264,16 +258,12 @@ fn Simulation.restart(edit self, node: Node) {
       @site.restart_tablet(id, @agenda.now)
 
       // The recorder looks for what survived the crash, and enters the rest again.
-      @see_saved(id, @running(id).notebook.standing_after(@desks[id].seen_saved))
+      @see_saved(id, @site.running_tablet(id).notebook.standing_after(@desks[id].seen_saved))
       for content in @desks[id].awaiting_save { enter(edit @site, id, content) }
     }
   }
 
   @tend(node)
-}
-
-fn Simulation.running(self, id: TabletId) -> read Tablet {
-  @site.tablet(id) else panic("a node that isn't down is running")
 }
 
 // Starts whatever a node wants done after a change: a write, a message or a timer.
@@ -314,7 +304,7 @@ fn Simulation.tend_tablet(edit self, id: TabletId) {
 fn Simulation.inspect(edit self) {
   if @is_settled() {
     for id in 1..=@settings.reachable() {
-      @audit.check_settled(@running(id).catalog, @settings.reachable())
+      @audit.check_settled(@site.running_tablet(id).catalog, @settings.reachable())
     }
 
     @verdict = :settled
@@ -326,12 +316,12 @@ fn Simulation.inspect(edit self) {
 }
 
 fn Simulation.is_settled(self) -> Bool {
-  if @agenda.now <= @weather.quiet_at or @notes_left > 0 or not @down.is_empty() { return false }
+  if @agenda.now <= @weather.quiet_at or @notes_left > 0 { return false }
   for id in 1..=@settings.reachable() {
     if not @site.is_in_sync(id) { return false }
   }
 
-  true
+  @site.is_every_node_running()
 }
 
 // This is far more than working nodes need. It's so that a run ends if they're stuck.

@@ -5,6 +5,7 @@ part site_operations
 import ./catalog { Entry, is_entered, is_in_turn, is_sound }
 import ./messages { Stub, is_excerpt }
 import ./network { Network, PacketId, keeps_packets }
+import ./nodes { Node }
 import ./notebook { is_acceptable, is_last_standing, last_standing_ends_list }
 import ./notes { Content, Line, Note, NoteId, TabletId }
 import ./registrar { Registrar, Waiter, is_next_page }
@@ -15,7 +16,7 @@ import ./station {
 import ./tablet { TabletDisk, Tablet, holds, is_next_request, news }
 
 pub type Site {
-  pub readonly ledger: List<Entry>,  // the registrar's disk
+  pub readonly ledger: List<Entry>,  // the catalog, as it is on the registrar's disk
   pub readonly registrar: Registrar?,
   crashed_registrar: Registrar? = none,  // as in a Station
   pub readonly stations: Map<TabletId, Station>,
@@ -144,6 +145,22 @@ pub fn Site.tablet(self, id: TabletId) -> read Tablet? {
   require @stations.has(id)
 
   if @stations[id].running is some(tablet) { tablet } else { none }
+}
+
+// For a caller that knows that the tablet isn't down.
+pub fn Site.running_tablet(self, id: TabletId) -> read Tablet {
+  @tablet(id) else panic("the tablet is running")
+}
+
+pub fn Site.is_running(self, node: Node) -> Bool {
+  match node {
+    :registrar => @registrar is not none
+    :tablet(id) => @tablet(id) is not none
+  }
+}
+
+pub fn Site.is_every_node_running(self) -> Bool {
+  @registrar is not none and @stations.all((_, station) => station.running is not none)
 }
 
 // The tablet has nothing left to save, upload or fetch.

@@ -1,8 +1,9 @@
 // The words that a report, a trace and a script have in common.
 import unicode
 import ./catalog { Number }
-import ./history { Envelope, Node }
+import ./history { Envelope }
 import ./links
+import ./nodes { Node }
 import ./notes { Link, Note }
 
 pub fn permanent(number: Number) -> Text { "#{number}" }
