@@ -2,9 +2,9 @@
 // was lost.
 import cli
 import io
-import ./player { Player }
+import ./player { play_script }
 import ./report
-import ./script { Malformed, Step }
+import ./script { MalformedLine, Script }
 import ./settings { Settings, TabletCount }
 import ./simulation { Simulation }
 import ./trace
@@ -65,27 +65,25 @@ fn is_forbidden_with_script(argument: Str) -> Bool {
   name.starts_with("--") and name is not "--script" | "--tablets" | "--"
 }
 
-// Reads the whole script before it plays any of it, and returns the exit code.
-fn play_script(path: Path, tablets: TabletCount) -> u8 {
-  if Env.args().any(argument => is_forbidden_with_script(argument)) {
-    return cli.report(cli.invalid("findsync", "only --tablets may go with --script"))
+fn read_options() -> Options {
+  options = cli.read<Options>("findsync")
+  if options.script is not none and Env.args().any(argument => is_forbidden_with_script(argument)) {
+    fail cli.invalid("findsync", "only --tablets may go with --script")
   }
 
-  var steps = List<(Int, Step)>(), line_number = 0
-  io.reader(path).each_line(line => {
-    line_number += 1
-    if script.parse_line(line, tablets) is some(step) { steps.push((line_number, step)) }
-  }) catch e {
+  options
+}
+
+// Reads the whole script before it plays any of it, and returns the exit code.
+fn script_command(path: Path, tablets: TabletCount) -> u8 {
+  script = Script.read(path, tablets) catch e {
     return match e {
-      Malformed(problem) => io.report(2, "findsync: line {line_number}: {problem.message}")
+      MalformedLine(line) => io.report(2, "findsync: line {line.number}: {line.problem.message}")
       io.Error(reason) => io.report(2, "findsync: {reason}")
     }
   }
 
-  var player = Player.new(tablets)
-  for (line, step) in steps {
-    io.write_stdout(player.play_line(line, step)) catch e { return report_lost_output(e) }
-  }
+  play_script(script, text => io.write_stdout(text)) catch e { return report_lost_output(e) }
 
   0
 }
@@ -98,8 +96,8 @@ fn command(set_up: fn(Settings) -> Simulation) -> u8 {
   claim succeeds
   claim if result == 1 { print_run returned false or print_runs returned false }
 
-  options = cli.read<Options>("findsync") catch e { return cli.report(e) }
-  if options.script is some(file) { return play_script(file.path(), options.settings.tablets) }
+  options = read_options() catch e { return cli.report(e) }
+  if options.script is some(file) { return script_command(file.path(), options.settings.tablets) }
 
   var passed = false
   io.with_stdout(print => {

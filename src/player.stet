@@ -6,7 +6,7 @@ import ./network { PacketId }
 import ./nodes { Node }
 import ./notebook
 import ./notes { Content, TabletId }
-import ./script { Step }
+import ./script { Script, Step }
 import ./settling
 import ./site { Site, keeps_saved }
 import ./station { is_idle }
@@ -61,6 +61,12 @@ pub type Player { site: Site, messages: Map<Text, Sent> = Map() }
   claim every method { keeps_saved(old @site, @site) }
 
 pub fn Player.new(tablets: Size) -> Player { Player { site: Site.new(tablets) } }
+
+// Plays a whole script on a new site, and passes `print` each step's output.
+pub fn play_script<E>(script: Script, print: fn(Str) fails E) {
+  var player = Player.new(script.tablets)
+  for (line, step) in script.steps { print(player.play_line(line, step)) }
+}
 
 // Plays the step on this line of the script, and returns what it prints.
 pub fn Player.play_line(edit self, line: Int, step: Step) -> Text {

@@ -1,15 +1,12 @@
 import random { Rng }
 import ./model { Model, Refused, node_name }
 import ./notes { Relation }
-import ./script { parse_line }
 
 // What the script prints.
-fn played(script: Str, tablets: Size = 3) -> Text {
-  var player = Player.new(tablets), printed = ""
-  for i, line in script.lines() {
-    if parse_line(line, tablets) is some(step) { printed.add(player.play_line(i + 1, step)) }
-  }
-
+fn played(text: Str, tablets: Size = 3) -> Text {
+  var script = Script.new(tablets), printed = ""
+  for line in text.lines() { script.add_line(line) }
+  play_script(script, output => printed.add(output))
   printed
 }
 
@@ -1011,13 +1008,17 @@ test "whatever is in a label, each step prints it the same, and with no control 
 }
 
 // A player and the model, which are given the same steps and have to print the same.
-data Pair { player: Player = Player.new(3), model: Model = Model.new(), line: Int = 0 }
+data Pair {
+  player: Player = Player.new(3),
+  model: Model = Model.new(),
+  script: Script = Script.new(3),
+}
 
 fn Pair.check(edit self, text: Str, in_model: fn(edit Model) -> Text fails Refused) {
-  @line += 1
-  expected = in_model(edit @model) catch refused { "line {@line} refused: {refused.reason}\n" }
-  step = parse_line(text, 3) else panic("it's a step")
-  expect (text, @player.play_line(@line, step)) == (text, expected)
+  @script.add_line(text)
+  (line, step) = @script.steps.last() else panic("it's a step")
+  expected = in_model(edit @model) catch refused { "line {line} refused: {refused.reason}\n" }
+  expect (text, @player.play_line(line, step)) == (text, expected)
 }
 
 fn Pair.check_any_step(edit self, edit rng: Rng) {

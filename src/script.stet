@@ -1,4 +1,5 @@
-// Reads the lines of a script.
+// Reads a script, and numbers its lines.
+import io
 import ./nodes { Node }
 import ./notes { Content, Line, Link, NoteId, Relation, TabletId }
 
@@ -28,8 +29,36 @@ pub table Malformed | message: LogLine {
   not_a_relation    | "a link says joins, lay with or lay inside"
 }
 
+pub data MalformedLine { number: Int, problem: Malformed }
+
+// A script for a dig with this many tablets.
+pub type Script {
+  pub readonly tablets: Size,
+  pub readonly steps: List<(Int, Step)> = [],  // each with the number of its line
+  line_count: Int = 0,
+}
+
+pub fn Script.new(tablets: Size) -> Script { Script { tablets } }
+
+// A line ends in LF or CR LF. This stops at the first that's malformed.
+pub fn Script.read(path: Path, tablets: Size) -> Script {
+  var script = Script.new(tablets)
+  io.reader(path).each_line(line => script.add_line(line))
+  script
+}
+
+// Lines are numbered from 1, and blank lines and comments count too.
+pub fn Script.add_line(edit self, line: [u8]) {
+  @line_count += 1
+  parsed = parse_line(line, @tablets) catch problem {
+    fail MalformedLine { number: @line_count, problem }
+  }
+
+  if take parsed is some(step) { @steps.push((@line_count, step)) }
+}
+
 // Reads a line for a dig with this many tablets. Returns none for a blank line or a comment.
-pub fn parse_line(bytes: [u8], tablets: Size) -> Step? {
+fn parse_line(bytes: [u8], tablets: Size) -> Step? {
   line = (bytes.utf8() else fail Malformed.not_utf8).trim()
 
   // Even in a comment, as what follows it may have been meant as a step.

@@ -4,6 +4,13 @@ test "blank lines and comments aren't steps" {
   expect parse_line(each("", " \t", "#", "#find T1 coin", "  # indented"), 3) is none
 }
 
+test "every line is counted, whether or not it's a step" {
+  var script = Script.new(1)
+  for line in ["# trench 2", "settle", "", "sync T1"] { script.add_line(line) }
+  expect script.steps == [(2, :settle), (4, :sync(1))]
+  expect script.add_line("sync T2") fails MalformedLine { number: 5, problem: :beyond_tablets }
+}
+
 test "a label is the rest of the line, trimmed" {
   expect parse_line("find T1   blue  bead #2  ", 3) == :write(1, :find("blue  bead #2"))
   expect parse_line(" find\tT3 T3 find é", 3) == :write(3, :find("T3 find é"))
