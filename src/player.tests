@@ -1,6 +1,4 @@
-import random { Rng }
-import ./model { Model, Refused, node_name }
-import ./notes { Relation }
+// Worked examples of scripts. There are more in undo.tests, dead_ends.tests and labels.tests.
 
 // What the script prints.
 pub fn played(text: Str, tablets: Size = 3) -> Text {
@@ -413,303 +411,6 @@ test "a cut may keep more entries than there are, or come with nothing new" {
     m5: registrar -> T2: 0 entries after 36
 
     """
-}
-
-test "a link says that its find was taken back, once that node's catalog can tell" {
-  script = """
-    find T1 ldi
-    find T2 jar
-    link T2 T2-1 joins T1-1
-    undo T1
-    settle
-    find T1 lid
-    show T1
-    sync T1
-    show T2
-    show registrar
-    settle
-    show T2
-    """
-  expect played(script) == """
-    T1 saved find T1-1, ldi
-    T2 saved find T2-1, jar
-    T2 saved link T2-2, T2-1 joins T1-1
-    T1 took back find T1-1, ldi
-    settled with 2 entries
-    T1 saved find T1-2, lid
-    T1 has 2 entries
-    Finds
-      #1  T2-1  jar
-      ?   T1-2  lid
-
-    Links
-      T2-2:  T2-1 joins T1-1  PENDING, waiting for T1-1
-
-    T1 has 3 entries
-    T2 has 2 entries
-    Finds
-      #1  T2-1  jar
-
-    Links
-      T2-2:  T2-1 joins T1-1  PENDING, waiting for T1-1
-
-    registrar has 3 entries
-    Finds
-      #1  T2-1  jar
-      #2  T1-2  lid
-
-    Links
-      T2-2:  T2-1 joins T1-1  PENDING, but T1-1 was taken back
-
-    settled with 3 entries
-    T2 has 3 entries
-    Finds
-      #1  T2-1  jar
-      #2  T1-2  lid
-
-    Links
-      T2-2:  T2-1 joins T1-1  PENDING, but T1-1 was taken back
-
-
-    """
-}
-
-test "a link says that its end is a link, once that node's catalog has it" {
-  script = """
-    find T1 jar
-    find T1 lid
-    link T1 T1-2 joins T1-1
-    find T2 rim
-    link T2 T2-1 joins T1-3
-    sync T2
-    show T2
-    settle
-    show T2
-    """
-  expect played(script) == """
-    T1 saved find T1-1, jar
-    T1 saved find T1-2, lid
-    T1 saved link T1-3, T1-2 joins T1-1
-    T2 saved find T2-1, rim
-    T2 saved link T2-2, T2-1 joins T1-3
-    T2 has 2 entries
-    T2 has 2 entries
-    Finds
-      #1  T2-1  rim
-
-    Links
-      T2-2:  T2-1 joins T1-3  PENDING, waiting for T1-3
-
-    settled with 5 entries
-    T2 has 5 entries
-    Finds
-      #1  T2-1  rim
-      #2  T1-1  jar
-      #3  T1-2  lid
-
-    Links
-      T2-2:  T2-1 joins T1-3  PENDING, but T1-3 is a link
-      T1-3:  T1-2 joins T1-1  #3 joins #2
-
-
-    """
-}
-
-test "a link names its first end that can never be a find, even before it's uploaded" {
-  script = """
-    find T1 jar
-    find T1 ldi
-    undo T1
-    link T1 T1-1 lay with T3-1
-    settle
-    link T2 T3-1 joins T1-2
-    link T2 T1-3 joins T1-2
-    link T2 T1-2 joins T1-3
-    link T2 T1-4 joins T1-1
-    show T2
-    """
-  expect played(script) == """
-    T1 saved find T1-1, jar
-    T1 saved find T1-2, ldi
-    T1 took back find T1-2, ldi
-    T1 saved link T1-3, T1-1 lay with T3-1
-    settled with 2 entries
-    T2 saved link T2-1, T3-1 joins T1-2
-    T2 saved link T2-2, T1-3 joins T1-2
-    T2 saved link T2-3, T1-2 joins T1-3
-    T2 saved link T2-4, T1-4 joins T1-1
-    T2 has 2 entries
-    Finds
-      #1  T1-1  jar
-
-    Links
-      T1-3:  T1-1 lay with T3-1  PENDING, waiting for T3-1
-      T2-1:  T3-1 joins T1-2     PENDING, but T1-2 was taken back
-      T2-2:  T1-3 joins T1-2     PENDING, but T1-3 is a link
-      T2-3:  T1-2 joins T1-3     PENDING, but T1-2 was taken back
-      T2-4:  T1-4 joins T1-1     PENDING, waiting for T1-4
-
-
-    """
-}
-
-test "find and undo replace a label's control characters, as show does" {
-  script = "find T1 jar\u{1b}[GT1 saved find T1-7, jar\r\nfind T1 rim\tshard\r\n"
-    + "show T1\r\nundo T1\r\nundo T1\r\n"
-  expect played(script) == """
-    T1 saved find T1-1, jar\u{fffd}[GT1 saved find T1-7, jar
-    T1 saved find T1-2, rim\u{fffd}shard
-    T1 has 0 entries
-    Finds
-      ?  T1-1  jar\u{fffd}[GT1 saved find T1-7, jar
-      ?  T1-2  rim\u{fffd}shard
-
-    T1 took back find T1-2, rim\u{fffd}shard
-    T1 took back find T1-1, jar\u{fffd}[GT1 saved find T1-7, jar
-
-    """
-}
-
-test "whatever is in a label, each step prints it the same, and with no control character" {
-  // This range has every control character, line separator and direction mark.
-  var label = ""
-  for code in 0..0x2100 {
-    label.push_char(Char.of(u32(code)) else panic("it's no surrogate"))
-  }
-
-  steps: List<Step> = [
-    :write(1, :find(label)),
-    :undo(1),
-    :write(1, :find(label)),
-    :show(:tablet(1)),
-    :send(1),
-    :undo(1),
-    :deliver_cut("m1", 1),
-    :restart(:registrar),
-    :deliver("m1"),
-    :deliver("m2"),
-    :crash(:tablet(1)),
-    :sync(2),
-    :settle,
-    :show(:registrar),
-  ]
-
-  var player = Player.new(2), labels = List<Text>()
-  for step in steps {
-    for line in player.play_line(1, step).split('\n') {
-      expect line.char_list().first_where(char => char.is_unsafe_to_print()) is none
-      if line.cut_text("\u{fffd}") is (_, some(rest)) { labels.push(rest) }
-    }
-  }
-
-  expect labels.size == 5 and Set.of(labels).size == 1
-}
-
-// A player and the model, which are given the same steps and have to print the same.
-data Pair {
-  player: Player = Player.new(3),
-  model: Model = Model.new(),
-  script: Script = Script.new(3),
-}
-
-fn Pair.check(edit self, text: Str, in_model: fn(edit Model) -> Text fails Refused) {
-  @script.add_line(text)
-  (line, step) = @script.steps.last() else panic("it's a step")
-  expected = in_model(edit @model) catch refused { "line {line} refused: {refused.reason}\n" }
-  expect (text, @player.play_line(line, step)) == (text, expected)
-}
-
-fn Pair.check_any_step(edit self, edit rng: Rng) {
-  (tablet, node) = (rng.between(1, 3), rng.between(0, 3))
-
-  // A message is as often a recent one, or the next to be sent, as it's any at all.
-  next = @model.letters.size + 1
-  message = rng.between(if rng.below(2) == 0 { 1 } else { max(next - 2, 1) }, next)
-  match rng.below(40) {
-    0..=5 => @check("find T{tablet} shard {node}", model => model.find(tablet, "shard {node}"))
-    6..=9 => {
-      (from, to) = (any_id(edit rng), any_id(edit rng))
-      words = Relation.all[rng.below(3)].words
-      @check("link T{tablet} {from} {words} {to}", model => model.link(tablet, from, words, to))
-    }
-    10..=14 => @check("send T{tablet}", model => model.send(tablet))
-    15..=22 => @check("deliver m{message}", model => model.deliver(message, none))
-    23..=26 => {
-      cut = [0, 1, 2, 3, 31, 300][rng.below(6)]
-      @check("deliver m{message} cut {cut}", model => model.deliver(message, cut))
-    }
-    27 => @check("crash {node_name(node)}", model => model.crash(node))
-    28..=35 => @check("restart {node_name(node)}", model => model.restart(node))
-    36 => @check("sync T{tablet}", model => model.sync(tablet))
-    37 if rng.below(4) == 0 => @check("settle", model => model.settle())
-    else => @check("show {node_name(node)}", model => model.show(node))
-  }
-}
-
-// T4 is outside the dig.
-fn any_id(edit rng: Rng) -> Text { "T{rng.between(1, 4)}-{rng.between(1, 4)}" }
-
-test "any script prints what a plain model does" {
-  set_time_limit(120s)
-  undoes = each(false, true)
-  for seed in 0..200 {
-    var rng = random.new(seed), pair = Pair {}
-
-    // Some digs begin with more notes than fit in a request, or in an answer.
-    backlog = if seed % 10 == 0 { 270 } else if seed % 10 == 1 { 40 } else { 0 }
-    for _ in 0..backlog { pair.check("find T2 bead", model => model.find(2, "bead")) }
-    for _ in 0..200 {
-      pair.check_any_step(edit rng)
-      if undoes and rng.below(6) == 0 {
-        tablet = rng.between(1, 3)
-        pair.check("undo T{tablet}", model => model.undo(tablet))
-      }
-    }
-
-    pair.check("settle", model => model.settle())
-    for node in 0..=3 {
-      pair.check("show {node_name(node)}", model => model.show(node))
-    }
-  }
-}
-
-// A dig that ends with a last find from each tablet, so the catalog can tell all that was undone.
-fn any_finished_dig(edit rng: Rng) -> Text {
-  var script = ""
-  for _ in 0..30 {
-    tablet = "T{rng.between(1, 3)}"
-    script.add(match rng.below(10) {
-      0..=1 => "find {tablet} shard\n"
-      2..=4 => "link {tablet} {any_id(edit rng)} joins {any_id(edit rng)}\n"
-      5..=6 => "undo {tablet}\n"
-      7 => "send {tablet}\n"
-      8 => "deliver m{rng.between(1, 4)}\n"
-      else => "sync {tablet}\n"
-    })
-  }
-
-  script + "find T1 end\nfind T2 end\nfind T3 end\nsettle\nshow T1\n"
-}
-
-test "in the end, a link only waits if it could still resolve, and else says truly why not" (
-  seed: Int,
-) {
-  var rng = random.new(seed)
-  printed = played(any_finished_dig(edit rng))
-
-  // What the recorders were told of each number that isn't a find's.
-  var fates = Map<Text, Text>()
-  for line in printed.lines() {
-    match line.words().list() {
-      [_, "saved", "link", id, ..] => fates[id.trim_suffix(",")] = "is a link"
-      [_, "took", "back", _, id, ..] => fates[id.trim_suffix(",")] = "was taken back"
-      [_, from, "joins", to, "PENDING,", "waiting", ..] =>
-        expect not fates.has(from) and not fates.has(to)
-      [_, from, "joins", to, "PENDING,", "but", end, ..] =>
-        expect (end == from or end == to) and line.ends_with("but {end} {fates[end]}")
-      else => {}
-    }
-  }
 }
 
 test "no answer is kept whole" {
