@@ -9,7 +9,7 @@ type Letter =
   | request(tablet: Int, has: Int, notes: List<Jotting>)
   | answer(tablet: Int, after: Int, entries: Int)
 
-pub data Refused { reason: Text }
+data Refused { reason: Text }
 
 pub type Model {
   entries: List<Jotting> = [],
@@ -17,10 +17,41 @@ pub type Model {
   notebooks: List<List<Jotting>> = [[], [], [], []],
   last_lines: List<Int> = [0, 0, 0, 0],
   down: Set<Int> = Set(),
+  lines_played: Int = 0,
   pub readonly letters: List<Letter> = [],
 }
 
 pub fn Model.new() -> Model { Model {} }
+
+// Plays the next line of a script, which has to be a step, and returns what it prints.
+pub fn Model.play(edit self, line: Str) -> Text {
+  @lines_played += 1
+  @obey(line.words().list()) catch refused { "line {@lines_played} refused: {refused.reason}\n" }
+}
+
+fn Model.obey(edit self, words: [Str]) -> Text {
+  match words {
+    ["find", tablet, ..] => @find(node_named(tablet), words[2..].join(" "))
+    ["link", tablet, from, "joins", to] => @link(node_named(tablet), from, "joins", to)
+    ["link", tablet, from, "lay", how, to] => @link(node_named(tablet), from, "lay {how}", to)
+    ["undo", tablet] => @undo(node_named(tablet))
+    ["send", tablet] => @send(node_named(tablet))
+    ["deliver", name] => @deliver(number_in(name[1..]), none)
+    ["deliver", name, "cut", count] => @deliver(number_in(name[1..]), number_in(count))
+    ["crash", node] => @crash(node_named(node))
+    ["restart", node] => @restart(node_named(node))
+    ["sync", tablet] => @sync(node_named(tablet))
+    ["settle"] => @settle()
+    ["show", node] => @show(node_named(node))
+    else => panic("it's a step")
+  }
+}
+
+fn number_in(digits: Str) -> Int { digits.to_int() else panic("it's a number") }
+
+fn node_named(name: Str) -> Int {
+  if name == "registrar" { 0 } else { number_in(name[1..]) }
+}
 
 pub fn node_name(node: Int) -> Text {
   if node == 0 { "registrar" } else { "T{node}" }
@@ -45,14 +76,14 @@ fn Model.next_id(edit self, tablet: Int) -> Text {
   "T{tablet}-{@last_lines[tablet]}"
 }
 
-pub fn Model.find(edit self, tablet: Int, label: Str) -> Text {
+fn Model.find(edit self, tablet: Int, label: Str) -> Text {
   @need(tablet)
   id = @next_id(tablet)
   @notebooks[tablet].push(Jotting { id, words: label })
   "T{tablet} saved find {id}, {label}\n"
 }
 
-pub fn Model.link(edit self, tablet: Int, from: Text, words: Str, to: Text) -> Text {
+fn Model.link(edit self, tablet: Int, from: Text, words: Str, to: Text) -> Text {
   @need(tablet)
   if from == to { fail Refused { reason: "a find can't link to itself" } }
   for end in [from, to] {
@@ -67,7 +98,7 @@ pub fn Model.link(edit self, tablet: Int, from: Text, words: Str, to: Text) -> T
   "T{tablet} saved link {id}, {from} {words} {to}\n"
 }
 
-pub fn Model.undo(edit self, tablet: Int) -> Text {
+fn Model.undo(edit self, tablet: Int) -> Text {
   @need(tablet)
   nothing = Refused { reason: "T{tablet} has nothing to undo" }
   last = @notebooks[tablet].last() else fail nothing
@@ -84,7 +115,7 @@ pub fn Model.undo(edit self, tablet: Int) -> Text {
   }
 }
 
-pub fn Model.send(edit self, tablet: Int) -> Text {
+fn Model.send(edit self, tablet: Int) -> Text {
   @need(tablet)
   notes = copy @lacking(tablet).first_items(32)
   @letters.push(:request(tablet, @has[tablet], notes))
@@ -98,7 +129,7 @@ fn Model.enter(edit self, notes: [Jotting], most: Int?) {
   @has[0] = @entries.size
 }
 
-pub fn Model.deliver(edit self, number: Int, cut: Int?) -> Text {
+fn Model.deliver(edit self, number: Int, cut: Int?) -> Text {
   if number > @letters.size { fail Refused { reason: "no message m{number}" } }
   match copy @letters[number - 1] {
     :request(tablet, has, notes) => {
@@ -123,19 +154,19 @@ fn Model.cut(edit self, node: Int) -> Text {
   "{node_name(node)} crashed in the middle of a write\n"
 }
 
-pub fn Model.crash(edit self, node: Int) -> Text {
+fn Model.crash(edit self, node: Int) -> Text {
   @need(node)
   @down.add(node)
   "{node_name(node)} crashed\n"
 }
 
-pub fn Model.restart(edit self, node: Int) -> Text {
+fn Model.restart(edit self, node: Int) -> Text {
   if not @down.has(node) { fail Refused { reason: "{node_name(node)} is running" } }
   @down.swap_remove(node)
   "{node_name(node)} restarted\n"
 }
 
-pub fn Model.sync(edit self, tablet: Int) -> Text {
+fn Model.sync(edit self, tablet: Int) -> Text {
   @need(tablet)
   @need(0)
   @enter(@lacking(tablet), none)
@@ -143,7 +174,7 @@ pub fn Model.sync(edit self, tablet: Int) -> Text {
   @size(tablet)
 }
 
-pub fn Model.settle(edit self) -> Text {
+fn Model.settle(edit self) -> Text {
   @down = Set()
   for tablet in [1, 2, 3, 1, 2, 3] { _ = @sync(tablet) }
   "settled with {count_text(@entries.size)}\n"
@@ -165,7 +196,7 @@ fn is_later(id: Str, than: Str) -> Bool {
 
 fn line_of(id: Str) -> Int { id.cut('-').1?.to_int() else panic("an id has a line") }
 
-pub fn Model.show(self, node: Int) -> Text {
+fn Model.show(self, node: Int) -> Text {
   @need(node)
   var numbers = Map<Text, Text>(), finds = List<List<Text>>(), links = List<List<Text>>()
   for entry in @entries[..@has[node]] {

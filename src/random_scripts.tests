@@ -1,111 +1,116 @@
 // Plays scripts that are drawn at random.
 import random { Rng }
-import ./model { Model, Refused, node_name }
+import ./model { Model, node_name }
 import ./notes { Relation }
 import ./player { Player, played }
 import ./script { Script }
 
-// A player and the model, which are given the same steps and have to print the same.
-data Pair {
-  player: Player = Player.new(3),
-  model: Model = Model.new(),
-  script: Script = Script.new(3),
+type Verb = find | link | undo | send | deliver | cut | crash | restart | sync | settle | show
+
+// A `faulty` dig has every kind of step, and a `careful` one takes nothing back. A `sloppy` one is
+// mostly links and undos, so many of its links are dead ends.
+type Mix = faulty | careful | sloppy
+
+table weight(mix: Mix, verb: Verb) -> Size {
+  :sloppy  | :link                      => 3
+  :sloppy  | :find or :undo             => 2
+  :sloppy  | :send or :deliver or :sync => 1
+  :sloppy  | _                          => 0
+  :careful | :undo                      => 0
+  _        | :deliver or :restart       => 32
+  _        | :undo                      => 27
+  _        | :find                      => 24
+  _        | :send                      => 20
+  _        | :link or :cut              => 16
+  _        | :show                      => 11
+  _        | :crash or :sync            => 4
+  _        | :settle                    => 1
 }
 
-fn Pair.check(edit self, text: Str, in_model: fn(edit Model) -> Text fails Refused) {
-  @script.add_line(text)
-  (line, step) = @script.steps.last() else panic("it's a step")
-  expected = in_model(edit @model) catch refused { "line {line} refused: {refused.reason}\n" }
-  expect (text, @player.play_line(line, step)) == (text, expected)
+// Draws the lines of a script for three tablets. `verbs` has each as often as its weight.
+data Generator { rng: Rng, verbs: List<Verb> }
+
+fn Generator.new(seed: Int, mix: Mix) -> Generator {
+  verbs = Verb.all.flat_map(verb => List.filled(weight(mix, verb), verb))
+  Generator { rng: random.new(seed), verbs }
 }
 
-fn Pair.check_any_step(edit self, edit rng: Rng) {
-  (tablet, node) = (rng.between(1, 3), rng.between(0, 3))
+fn Generator.line(edit self, last_message: Int) -> Text {
+  (tablet, node) = (node_name(@rng.between(1, 3)), node_name(@rng.between(0, 3)))
 
-  // A message is as often a recent one, or the next to be sent, as it's any at all.
-  next = @model.letters.size + 1
-  message = rng.between(if rng.below(2) == 0 { 1 } else { max(next - 2, 1) }, next)
-  match rng.below(40) {
-    0..=5 => @check("find T{tablet} shard {node}", model => model.find(tablet, "shard {node}"))
-    6..=9 => {
-      (from, to) = (any_id(edit rng), any_id(edit rng))
-      words = Relation.all[rng.below(3)].words
-      @check("link T{tablet} {from} {words} {to}", model => model.link(tablet, from, words, to))
-    }
-    10..=14 => @check("send T{tablet}", model => model.send(tablet))
-    15..=22 => @check("deliver m{message}", model => model.deliver(message, none))
-    23..=26 => {
-      cut = [0, 1, 2, 3, 31, 300][rng.below(6)]
-      @check("deliver m{message} cut {cut}", model => model.deliver(message, cut))
-    }
-    27 => @check("crash {node_name(node)}", model => model.crash(node))
-    28..=35 => @check("restart {node_name(node)}", model => model.restart(node))
-    36 => @check("sync T{tablet}", model => model.sync(tablet))
-    37 if rng.below(4) == 0 => @check("settle", model => model.settle())
-    else => @check("show {node_name(node)}", model => model.show(node))
+  // A message is as often one of the last three as it's any at all.
+  first_message = if @rng.below(2) == 0 { 1 } else { max(last_message - 2, 1) }
+  message = "m{@rng.between(first_message, last_message)}"
+  match @verbs[@rng.below(@verbs.size)] {
+    :find => "find {tablet} shard {@rng.below(4)}"
+    :link => "link {tablet} {@note_id()} {Relation.all[@rng.below(3)].words} {@note_id()}"
+    :undo => "undo {tablet}"
+    :send => "send {tablet}"
+    :deliver => "deliver {message}"
+    :cut => "deliver {message} cut {[0, 1, 2, 3, 31, 300][@rng.below(6)]}"
+    :crash => "crash {node}"
+    :restart => "restart {node}"
+    :sync => "sync {tablet}"
+    :settle => "settle"
+    :show => "show {node}"
   }
 }
 
 // T4 is outside the dig.
-fn any_id(edit rng: Rng) -> Text { "T{rng.between(1, 4)}-{rng.between(1, 4)}" }
+fn Generator.note_id(edit self) -> Text { "T{@rng.between(1, 4)}-{@rng.between(1, 4)}" }
+
+// A player and the model, which are given the same lines and have to print the same.
+data Pair {
+  script: Script = Script.new(3),
+  player: Player = Player.new(3),
+  model: Model = Model.new(),
+}
+
+fn Pair.check(edit self, text: Str) {
+  @script.add_line(text)
+  (line, step) = @script.steps.last() else panic("it's a step")
+  expect (text, @player.play_line(line, step)) == (text, @model.play(text))
+}
 
 test "any script prints what a plain model does" {
   set_time_limit(120s)
-  undoes = each(false, true)
+  mix = each(Mix.careful, Mix.faulty)
   for seed in 0..200 {
-    var rng = random.new(seed), pair = Pair {}
+    var generator = Generator.new(seed, mix), pair = Pair {}
 
     // Some digs begin with more notes than fit in a request, or in an answer.
     backlog = if seed % 10 == 0 { 270 } else if seed % 10 == 1 { 40 } else { 0 }
-    for _ in 0..backlog { pair.check("find T2 bead", model => model.find(2, "bead")) }
-    for _ in 0..200 {
-      pair.check_any_step(edit rng)
-      if undoes and rng.below(6) == 0 {
-        tablet = rng.between(1, 3)
-        pair.check("undo T{tablet}", model => model.undo(tablet))
-      }
+    for _ in 0..backlog { pair.check("find T2 bead") }
+
+    // A step may name the next message, which hasn't been sent yet.
+    for _ in 0..240 {
+      pair.check(generator.line(last_message: pair.model.letters.size + 1))
     }
 
-    pair.check("settle", model => model.settle())
-    for node in 0..=3 {
-      pair.check("show {node_name(node)}", model => model.show(node))
-    }
+    pair.check("settle")
+    for node in 0..=3 { pair.check("show {node_name(node)}") }
   }
-}
-
-// A dig that ends with a last find from each tablet, so the catalog can tell all that was undone.
-fn any_finished_dig(edit rng: Rng) -> Text {
-  var script = ""
-  for _ in 0..30 {
-    tablet = "T{rng.between(1, 3)}"
-    script.add(match rng.below(10) {
-      0..=1 => "find {tablet} shard\n"
-      2..=4 => "link {tablet} {any_id(edit rng)} joins {any_id(edit rng)}\n"
-      5..=6 => "undo {tablet}\n"
-      7 => "send {tablet}\n"
-      8 => "deliver m{rng.between(1, 4)}\n"
-      else => "sync {tablet}\n"
-    })
-  }
-
-  script + "find T1 end\nfind T2 end\nfind T3 end\nsettle\nshow T1\n"
 }
 
 test "in the end, a link only waits if it could still resolve, and else says truly why not" (
   seed: Int,
 ) {
-  var rng = random.new(seed)
-  printed = played(any_finished_dig(edit rng))
+  var generator = Generator.new(seed, :sloppy), script = ""
+  for _ in 0..30 { script.add(generator.line(last_message: 4) + "\n") }
+
+  // With a last find from each tablet, the catalog can tell all that was undone.
+  printed = played(script + "find T1 end\nfind T2 end\nfind T3 end\nsettle\nshow T1\n")
 
   // What the recorders were told of each number that isn't a find's.
   var fates = Map<Text, Text>()
   for line in printed.lines() {
-    match line.words().list() {
+    // Without its "lay", each relation is one word.
+    match line.replace(" lay ", " ").words().list() {
       [_, "saved", "link", id, ..] => fates[id.trim_suffix(",")] = "is a link"
       [_, "took", "back", _, id, ..] => fates[id.trim_suffix(",")] = "was taken back"
-      [_, from, "joins", to, "PENDING,", "waiting", ..] =>
+      [_, from, _, to, "PENDING,", "waiting", ..] =>
         expect not fates.has(from) and not fates.has(to)
-      [_, from, "joins", to, "PENDING,", "but", end, ..] =>
+      [_, from, _, to, "PENDING,", "but", end, ..] =>
         expect (end == from or end == to) and line.ends_with("but {end} {fates[end]}")
       else => {}
     }
