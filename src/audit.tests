@@ -1,10 +1,10 @@
 // The real nodes never break a rule, so these tests show the audit some that do.
 import ./notes { Note }
-import ./samples { catalog_of, find, id, joins, link }
+import ./samples { answer_with, catalog_of, find, id, joins, link }
 
 fn Audit.announce(edit self, take note: Note, number: Number?) {
-  entries: List<Entry> = [Entry { note, number }]
-  @check_answer(Answer { tablet: 1, start: 0, entries, has_more: false }, entries)
+  answer = answer_with(note, number)
+  @check_answer(answer, answer.entries)
 }
 
 // Tablets 1 and 2 each have a find, and the first has been announced as number 1.
@@ -25,12 +25,9 @@ test "it catches a reused provisional number" {
 
 test "it catches an answer that isn't on disk" {
   var audit = audit_so_far()
-  entries: List<Entry> = [Entry { note: find(1, 1), number: 1 }]
+  answer = answer_with(find(1, 1), 1)
   ledger: List<Entry> = each([], [Entry { note: find(2, 1), number: 1 }])
-  expect audit.check_answer(
-    Answer { tablet: 1, start: 0, entries, has_more: false },
-    ledger,
-  ) fails Violation { rule: :saved_first, .. }
+  expect audit.check_answer(answer, ledger) fails Violation { rule: :saved_first, .. }
 }
 
 test "it catches a changed find, a second number and a shared number" {

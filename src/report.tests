@@ -1,4 +1,5 @@
 import ./audit { Violation }
+import ./dig { Dig }
 import ./samples { id }
 
 test verdict_text {
@@ -9,13 +10,12 @@ test verdict_text {
 }
 
 test "each tablet's line says how far behind it is" {
-  var site = Site.new(2)
-  site.write(1, :find("coin"))
-  _ = site.save_tablet(1, 0s)
-  site.deliver(site.call(1, 0s) else panic("it's due"), 0s)
-  site.save_registrar()
-  site.crash_tablet(2, 0, 0)
-  expect tablets_text(site) == """
+  var dig = Dig { site: Site.new(2) }
+  _ = dig.record(1, :find("coin"))
+  dig.upload(1)
+  dig.site.save_registrar()
+  dig.site.crash_tablet(2, 0, 0)
+  expect tablets_text(dig.site) == """
     Tablets
       T1  has 0 of 1 entry  1 note still to upload
       T2  down

@@ -1,5 +1,6 @@
-// Short ways to write notes and catalogs in tests.
-import ./catalog { Catalog }
+// Short ways to write notes, catalogs and answers in tests.
+import ./catalog { Catalog, Entry, Number }
+import ./messages { Answer }
 import ./notes { Line, Link, Note, NoteId, TabletId }
 
 pub fn id(tablet: TabletId, line: Line) -> NoteId { NoteId { tablet, line } }
@@ -19,4 +20,9 @@ pub fn catalog_of(uploads: [Note]) -> Catalog {
   var catalog = Catalog.new()
   for note in uploads { catalog.enter(note) }
   catalog
+}
+
+// Tablet 1's answer from a catalog that has just this entry.
+pub fn answer_with(take note: Note, number: Number?) -> Answer {
+  Answer { tablet: 1, start: 0, entries: [Entry { note, number }], has_more: false }
 }

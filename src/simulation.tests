@@ -1,7 +1,7 @@
 import ./catalog { Catalog, Entry }
+import ./dig { Dig }
 import ./links
-import ./messages { Answer }
-import ./samples { find }
+import ./samples { answer_with, find }
 import ./settings { Percent }
 
 type Tablets = Int where 1 <= it <= 4
@@ -105,17 +105,18 @@ test "a crash may keep none, some or all of a write, in each file" {
   var kept = Set<(Text, Int)>()
   for seed in 1..=30 {
     // Tablet 1 has two lines and two entries to save, and the registrar has two entries.
-    var simulation = Simulation.new(Settings { seed })
-    edit site = simulation.site
-    for _ in 0..2 { site.write(1, :find("saved")) }
-    _ = site.save_tablet(1, 0s)
-    site.deliver(site.call(1, 0s) else panic("it's due"), 0s)
-    site.save_registrar()
-    site.deliver(site.answer()[0], 0s)
-    for id in [1, 1, 2, 2] { site.write(id, :find("later")) }
-    _ = site.save_tablet(2, 0s)
-    site.deliver(site.call(2, 0s) else panic("it's due"), 0s)
+    var dig = Dig {}
+    for _ in 0..2 { _ = dig.record(1, :find("saved")) }
+    dig.fetch(1)
+    for _ in 0..2 {
+      dig.site.write(1, :find("later"))
+      _ = dig.record(2, :find("later"))
+    }
 
+    dig.upload(2)
+
+    var simulation = Simulation.new(Settings { seed })
+    simulation.site = dig.site
     simulation.crash(:registrar)
     simulation.crash(:tablet(1))
     disk = simulation.site.stations[1].disk
@@ -232,8 +233,8 @@ test "the audit sees what the registrar announces, and what settled tablets hold
   expect simulation.run((_, _) => {}).verdict
     == :broken(Violation { rule: :complete, note: ghost.id })
 
-  entries: List<Entry> = [Entry { note: ghost, number: 1 }]
-  simulation.audit.check_answer(Answer { tablet: 1, start: 0, entries, has_more: false }, entries)
+  answer = answer_with(ghost, 1)
+  simulation.audit.check_answer(answer, answer.entries)
   expect simulation.run((_, _) => {}).verdict is :broken(Violation { rule: :one_find, .. })
 }
 

@@ -1,31 +1,8 @@
 import ./catalog { Number }
+import ./dig { Dig }
 import ./links
 import ./notes { Link, NoteId }
 import ./samples { id, joins }
-
-// A site with a clock, which moves far enough between calls that a tablet is always due.
-type Dig { site: Site = Site.new(3), now: Duration = 0s }
-
-fn Dig.record(edit self, tablet: TabletId, content: Content) -> NoteId {
-  @site.write(tablet, content)
-  @site.save_tablet(tablet, @now)[0].id
-}
-
-fn Dig.call(edit self, tablet: TabletId) -> PacketId? {
-  @now += 1m
-  @site.call(tablet, @now)
-}
-
-fn Dig.upload(edit self, tablet: TabletId) {
-  @site.deliver(@call(tablet) else panic("the tablet is down"), @now)
-}
-
-fn Dig.sync(edit self, tablet: TabletId) {
-  @upload(tablet)
-  @site.save_registrar()
-  for packet in @site.answer() { @site.deliver(packet, @now) }
-  _ = @site.save_tablet(tablet, @now)
-}
 
 fn Dig.number(self, tablet: TabletId, find: NoteId) -> Number? {
   (try @site.tablet(tablet)).catalog.number_of(find)
