@@ -16,20 +16,16 @@ These hold in every random run, and no script can break them.
 8. No step prints a label's control characters.
 
 ## Other rules that a user would notice
-- Every tablet copies the whole catalog, so once the network settles it knows every find.
-- A disk must keep what it has saved, and each tablet must have an id of its own. If not, it goes wrong without warning. A wiped or twin tablet's new T1-1 is taken for the old one, so it shows that find's number and is never entered. A wiped registrar gives #1 out again, and only refuses a tablet until its new catalog is as long as the tablet's.
-- A node does no other work while its disk writes. One that took in a request in the middle of a write, and then called `mark_saved`, would announce a number that isn't on disk.
-- Links, and notes that were taken back, take lines in the notebook too, so a tablet's provisional find numbers have gaps. Permanent numbers have none, and follow the order of arrival.
+- A disk must keep what it has saved, and each tablet must have an id of its own. If not, it goes wrong without warning. A wiped or twin tablet's new T1-1 is taken for the old one, so it shows that find's number and is never entered. A wiped registrar gives #1 out again, and only refuses a request from a tablet that has more of the catalog than it has saved.
 - A note that a crash lost before it was saved never had a number. The recorder enters it again.
 - A tablet that crashes just after learning a number may show that find as provisional, and its links as pending, until its next sync.
 - A tablet can't tell an old answer from a new one. So if it has nothing to upload, a late "that's all" can put off a retry, or the next page, until 5 seconds after its last call.
 - A tablet can't check another tablet's number in a link, as it has no check digit. So a mistyped one resolves to whichever find has that number, or else stays pending for good.
-- A link is pending until both its finds have permanent numbers, even if both are on the tablet that noted it. That tablet shows it as resolved once its catalog has both, even if the link itself hasn't been uploaded.
+- For a link, a find has turned up only once it's in the catalog, even if it's on the tablet that noted the link. The link itself needn't have been uploaded for that tablet to show it as resolved.
 - A refused `undo` gives the first reason that applies: the tablet is down, it has nothing to undo because no note is left or its catalog has the last one, or that note has been sent.
 - In a run, a link joins the newest bag and an older one, either way round, and is noted on any tablet, which may have neither find.
 - The report counts a link as early if it's ahead of one of its finds in the catalog, or that find never came. If one write saved both, it was never shown as pending.
 - The same link noted twice is listed twice. Notes can't be edited, and nothing is removed from the catalog.
-- The registrar refuses a request from a tablet that has more of the catalog than the registrar has saved.
 - A stranded tablet's notes are counted in the report but aren't listed, and the run settles without it. Outages only fall on the other tablets.
 - A script is UTF-8, and a line that isn't is malformed. Lines end in LF or CR LF, and are counted by those. One that still has a CR in it once it's trimmed is malformed, even a comment. A tab counts as a space, and a step or a comment may be indented.
 - In a script, tablets and provisional numbers are written just as they're printed, so `T0`, `T01`, `t1` and `T1-0` are malformed, as is a part of one that's 2^63 or more. Any `m` with digits names a message, so `deliver m0` is only refused.
