@@ -121,7 +121,7 @@ These promises hold for any number of tablets, and any order of saves, undos, lo
 1. **A find keeps one permanent number, and no other find gets it.** That number is on the registrar's disk before it's sent to any tablet, so no two tablets disagree. An object that's recorded twice counts as two finds.
 2. **A saved provisional number always means the same note,** and that note is what the registrar enters under it. No crash loses a saved note or entry.
 3. **A link resolves to the very finds that it names.** It's pending just until the catalog has both, and then keeps their numbers. If a saved catalog tells that a link can never resolve, that's true, and so is the reason.
-4. **An undo takes back just the tablet's last remaining note, for good.** That note never reaches any catalog. A running tablet refuses to take it back just when its catalog has the note, or it has marked the note as sent.
+4. **An undo takes back just the tablet's last remaining note, for good.** That note never reaches any catalog. If a running tablet has such a note, it refuses the undo just when its catalog has the note, or it has marked the note as sent.
 5. **A running tablet takes every find.** It refuses a link just when both ends are the same, or an end is one of its own numbers that isn't a saved find or was taken back.
 6. **The tablets get in sync,** whatever state the faults have left, if the nodes restart, the recorders stop and the tablets in range take turns to make exchanges. No number of late answers can put off a tablet's next call beyond 30 seconds after its last.
 

@@ -13,7 +13,7 @@ import ./station {
   Station, changes_only, has_learned, is_genuine, is_idle, is_level, is_marked_sent, is_taken_back,
   lines_taken_back,
 }
-import ./tablet { TabletDisk, Tablet, holds, is_next_request, news }
+import ./tablet { Tablet, TabletDisk, holds, is_next_request, news }
 
 pub type Site {
   pub readonly ledger: List<Entry>,  // the catalog, as it is on the registrar's disk

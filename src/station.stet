@@ -2,7 +2,7 @@
 import ./catalog { Entry, is_entered }
 import ./notebook { is_written }
 import ./notes { Line, Note, NoteId, TabletId }
-import ./tablet { TabletDisk, Tablet }
+import ./tablet { Tablet, TabletDisk }
 
 // A tablet's disk, and its memory, which is none while it's down. What it held when it `crashed` is
 // only kept so that a restart needn't take as long as the disk is large.
