@@ -186,6 +186,12 @@ fn Player.deliver(edit self, name: Str) -> Text {
 fn Player.deliver_cut(edit self, name: Str, surviving: Size) -> Text {
   sent = @deliverable(name)
   hand_over(edit @site, sent)
+
+  // Only the receiver has anything unsaved, and it's about to go down.
+  prove every id, station in @site.stations {
+    sent.receiver == :tablet(id) or station.running is none or is_idle(station)
+  }
+
   cut_power(edit @site, sent.receiver, surviving)
   crash_text(sent.receiver, was_writing: true)
 }

@@ -223,7 +223,11 @@ pub fn Site.save_tablet(edit self, id: TabletId, now: Duration) -> List<Note> {
   unsaved = tablet.unsaved()
   station.disk.lines.extend(unsaved.lines)
   station.disk.entries.extend(unsaved.entries)
-  tablet.mark_saved(now)
+  saved = tablet.mark_saved(now)
+
+  // The lines that the tablet now counts as saved are just those on its disk.
+  prove tablet.notebook.lines[..tablet.notebook.saved] == station.disk.lines
+  saved
 }
 
 // The registrar loses its memory. Up to `entries` of those that it was saving reach the disk.
